@@ -1,0 +1,90 @@
+// Exact fractions of any size.
+import big { Integer }
+
+// A fraction in lowest terms, so `==` compares values.
+pub type Ratio { pub readonly numerator: Integer, pub readonly denominator: Integer }
+  where denominator.sign() > 0
+
+// The numerator and the denominator, as claims see them.
+pub spec fn Ratio.top(self) -> Int { @numerator.value() }
+pub spec fn Ratio.bottom(self) -> Int { @denominator.value() }
+
+// Whether this is the same number as top / bottom.
+pub spec fn Ratio.is_exactly(self, top: Int, bottom: Int) -> Bool {
+  bottom != 0 and @top() * bottom == top * @bottom()
+}
+
+pub fn Ratio.new(numerator: Integer, denominator: Integer) -> Ratio {
+  require not denominator.is_zero()
+  claim result.is_exactly(numerator.value(), denominator.value())
+
+  // Taking the denominator's sign out too leaves it positive.
+  common = numerator.magnitude.gcd(denominator.magnitude).to_integer().mul_int(denominator.sign())
+  Ratio {
+    numerator: divide_evenly(numerator, common),
+    denominator: divide_evenly(denominator, common),
+  }
+}
+
+// The library's gcd isn't proved, so this makes sure that nothing is left over.
+fn divide_evenly(multiple: Integer, factor: Integer) -> Integer {
+  claim factor.value() != 0 and result.value() * factor.value() == multiple.value()
+
+  division = multiple.div_rem_floor(factor) else panic("a common factor is never zero")
+  if not division.remainder.is_zero() { panic("a common factor leaves no remainder") }
+  division.quotient
+}
+
+pub fn Ratio.whole(take number: Integer) -> Ratio {
+  claim result.top() == (old number).value() and result.bottom() == 1
+
+  Ratio { numerator: number, denominator: Integer.from_int(1) }
+}
+
+pub fn Ratio.from_int(number: Int) -> Ratio { Ratio.whole(Integer.from_int(number)) }
+
+pub fn Ratio.sign(self) -> Int { @numerator.sign() }
+pub fn Ratio.is_zero(self) -> Bool { @numerator.is_zero() }
+
+pub fn Ratio.neg(self) -> Ratio {
+  claim result.top() == -@top() and result.bottom() == @bottom()
+
+  Ratio { numerator: @numerator.neg(), denominator: @denominator }
+}
+
+pub fn Ratio.add(self, other: Ratio) -> Ratio {
+  claim result.is_exactly(
+    @top() * other.bottom() + other.top() * @bottom(),
+    @bottom() * other.bottom(),
+  )
+
+  numerator = @numerator.mul(other.denominator).add(other.numerator.mul(@denominator))
+  Ratio(numerator, @denominator.mul(other.denominator))
+}
+
+pub fn Ratio.mul(self, other: Ratio) -> Ratio {
+  claim result.is_exactly(@top() * other.top(), @bottom() * other.bottom())
+
+  Ratio(@numerator.mul(other.numerator), @denominator.mul(other.denominator))
+}
+
+pub fn Ratio.div(self, divisor: Ratio) -> Ratio {
+  require not divisor.is_zero()
+  claim result.is_exactly(@top() * divisor.bottom(), @bottom() * divisor.top())
+
+  Ratio(@numerator.mul(divisor.denominator), @denominator.mul(divisor.numerator))
+}
+
+// How many equal parts a unit is cut into, such as 16 for sixteenths.
+pub type Parts = Int where it >= 1
+
+// Returns the nearest whole count of 1/parts. A tie goes away from zero.
+pub fn Ratio.round(self, parts: Parts) -> Integer {
+  // The count is too high by `error / bottom`.
+  spec error = result.value() * @bottom() - @top() * parts
+  claim -@bottom() <= 2 * error <= @bottom()
+  claim if 2 * error.abs() == @bottom() { (error > 0) == (@top() > 0) }
+
+  scaled = @numerator.mul_int(parts)
+  scaled.div_rounded(@denominator, :half_up) else panic("a denominator is never zero")
+}
