@@ -1,0 +1,51 @@
+// Writes numbers and lengths the way that a carpenter does.
+import big { Integer, Nat }
+import ./ratio { Parts, Ratio }
+
+pub const inches_per_foot = 12
+
+// A length as it's read off a tape. `marks` counts the marks past the last whole inch.
+data Reading { is_negative: Bool, feet: Nat, inches: Nat, marks: Nat }
+
+fn read_tape(marks: Integer, per_inch: Parts) -> Reading {
+  spec size = (result.feet.value() * 12 + result.inches.value()) * per_inch + result.marks.value()
+  claim marks.value() == if result.is_negative { -size } else { size }
+  claim result.inches.value() < 12 and result.marks.value() < per_inch
+  claim result.is_negative == (marks.value() < 0)
+
+  proof marks.magnitude.equals_by_value(Nat.zero())
+  inches = marks.magnitude.div_rem(Nat.from_u64(u64(per_inch))) else panic("Parts is never zero")
+  feet = inches.quotient.div_rem(Nat.from_u64(inches_per_foot)) else panic("a foot isn't zero")
+  Reading {
+    is_negative: marks.negative,
+    feet: feet.quotient,
+    inches: feet.remainder,
+    marks: inches.remainder,
+  }
+}
+
+// Writes a length of `marks / per_inch` inches, such as 8' 3-1/2".
+pub fn length_text(marks: Integer, per_inch: Parts) -> Text {
+  reading = read_tape(marks, per_inch)
+  sign = if reading.is_negative { "-" } else { "" }
+  fraction = Ratio(reading.marks.to_integer(), Integer.from_int(per_inch))
+  if reading.feet.is_zero() { return "{sign}{mixed_text(reading.inches, fraction)}\"" }
+
+  // After feet, a 0 stands in for missing inches, so that 8' 1/2" isn't misread as 8-1/2'.
+  zero = if reading.inches.is_zero() and not fraction.is_zero() { "0-" } else { "" }
+  "{sign}{reading.feet}' {zero}{mixed_text(reading.inches, fraction)}\""
+}
+
+// Writes a number exactly, such as 2-2/3.
+pub fn number_text(number: Ratio) -> Text {
+  sign = if number.sign() < 0 { "-" } else { "" }
+  size = number.numerator.abs()
+  whole = size.div_rem_floor(number.denominator) else panic("a denominator is never zero")
+  "{sign}{mixed_text(whole.quotient.magnitude, Ratio(whole.remainder, number.denominator))}"
+}
+
+fn mixed_text(whole: Nat, fraction: Ratio) -> Text {
+  if fraction.is_zero() { return "{whole}" }
+  fraction_text = "{fraction.numerator}/{fraction.denominator}"
+  if whole.is_zero() { fraction_text } else { "{whole}-{fraction_text}" }
+}

@@ -1,0 +1,23 @@
+// What's wrong with a line, and where.
+import printf
+import unicode
+
+// A stretch of a line, in bytes.
+pub data Span { start: Size, end: Size }
+
+pub data Problem { span: Span, message: Text }
+
+// Returns the column where the problem starts, counting characters from 1.
+pub fn Problem.column(self, line: Str) -> Int { line[..@span.start].char_count() + 1 }
+
+// Returns the line, and below it a row of carets under the problem.
+pub fn Problem.underline(self, line: Str) -> Text {
+  indent = unicode.display_width(printable(line[..@span.start]))
+
+  // Something that's missing or invisible still gets a caret.
+  width = max(unicode.display_width(printable(line[@span.start..@span.end])), 1)
+  "  {printable(line)}\n  {" ".repeat(indent)}{"^".repeat(width)}"
+}
+
+// A tab becomes one space, so that the carets line up whatever the terminal's tab stops are.
+fn printable(text: Str) -> Text { printf.replace_control_chars(text.replace("\t", " ")) }
