@@ -45,6 +45,7 @@ pub fn Ratio.from_int(number: Int) -> Ratio { Ratio.whole(Integer.from_int(numbe
 
 pub fn Ratio.sign(self) -> Int { @numerator.sign() }
 pub fn Ratio.is_zero(self) -> Bool { @numerator.is_zero() }
+pub fn Ratio.is_whole(self) -> Bool { @denominator.to_int() == 1 }
 
 pub fn Ratio.neg(self) -> Ratio {
   claim result.top() == -@top() and result.bottom() == @bottom()

@@ -1,0 +1,54 @@
+import ./helpers { fraction }
+import ./notation
+
+// Returns what was read and then what's left, or the part that was refused and why.
+fn outcome(text: Str) -> Text {
+  var input = scan.new(text)
+  literal = read(edit input) catch problem {
+    return "[{text[problem.span.start..problem.span.end]}] {problem.message}"
+  }
+
+  match literal {
+    :number(number) => "{number.numerator}/{number.denominator}|{input.rest}"
+    :length(inches) => "{inches.numerator}/{inches.denominator} in|{input.rest}"
+  }
+}
+
+test "numbers and lengths are read exactly" {
+  expect outcome("3") == "3/1|"
+  expect outcome("3.25") == "13/4|"
+  expect outcome(".1") == "1/10|"
+  expect outcome("6/8") == "3/4|"
+  expect outcome("3-1/2") == "7/2|"
+  expect outcome("3 1/2") == "7/2|"
+  expect outcome(`31/2"`) == "31/2 in|"
+  expect outcome("8-1/2'") == "102/1 in|"
+  expect outcome(`8' 1/2"`) == "193/2 in|"
+  expect outcome(`8' 14"`) == "110/1 in|"
+  expect outcome(each(`8' 3-1/2"`, `8'3 1/2"`, `8'  3.5"`, "8’ 3-1/2”", "8′3-1/2\u{2033}"))
+    == "199/2 in|"
+}
+
+test "a literal stops before an operator" {
+  expect outcome("3 - 1/2") == "3/1| - 1/2"
+  expect outcome("3 / 4") == "3/1| / 4"
+  expect outcome("3-1") == "3/1|-1"
+  expect outcome(`8' - 3"`) == `96/1 in| - 3"`
+}
+
+test "a malformed literal is refused at the part that's wrong" {
+  expect outcome(`8'-3"`).starts_with("[-] this hyphen is ambiguous")
+  expect outcome("8' 3-1/2").starts_with("[3-1/2] a number after feet needs an inch mark")
+  expect outcome(`8.5' 3"`) == `[3"] inches can only follow whole feet`
+  expect outcome("3-5/4") == "[5/4] the fraction in a mixed number has to be less than 1"
+  expect outcome("3 4/4") == "[4/4] the fraction in a mixed number has to be less than 1"
+  expect outcome("1/2.5").starts_with("[1/2.5] a fraction takes whole numbers")
+  expect outcome(`3-1/0"`) == "[1/0] a fraction can't have 0 below the bar"
+}
+
+test "a printed length reads back the same" (marks: u32, per_inch: u8) {
+  parts = Int(per_inch) + 1
+  var input = scan.new(notation.length_text(Integer.from_int(marks), parts))
+  expect read(edit input) == :length(fraction(marks, parts))
+  expect input.is_at_end()
+}
