@@ -6,9 +6,7 @@ import system
 import ./notation { inches_per_foot }
 import ./problem { Problem, Span }
 import ./ratio { Ratio }
-
-// A length is in inches.
-pub type Literal = number(Ratio) | length(Ratio)
+import ./value { Value }
 
 pub const blanks = ascii_set(" \t")
 const digits = ascii_set("0123456789")
@@ -19,13 +17,16 @@ const inch_marks: List<Text> = ["\"", "”", "\u{2033}"]
 
 pub fn starts_literal(text: Str) -> Bool { starts_with_digit(text.trim_prefix(".")) }
 
-pub fn read(edit input: Scanner) -> Literal {
+pub fn read(edit input: Scanner) -> Value {
   require starts_literal(input.rest)
 
   amount = read_amount(edit input)
-  if eat_any(edit input, inch_marks) { return :length(amount) }
-  if eat_any(edit input, foot_marks) { return :length(read_after_feet(edit input, amount)) }
-  :number(amount)
+  if eat_any(edit input, inch_marks) { return Value { kind: :length, amount } }
+  if eat_any(edit input, foot_marks) {
+    return Value { kind: :length, amount: read_after_feet(edit input, amount) }
+  }
+
+  Value { kind: :number, amount }
 }
 
 // Reads any inches that follow the feet, and returns the whole length in inches.

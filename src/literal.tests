@@ -8,10 +8,8 @@ fn outcome(text: Str) -> Text {
     return "[{text[problem.span.start..problem.span.end]}] {problem.message}"
   }
 
-  match literal {
-    :number(number) => "{number.numerator}/{number.denominator}|{input.rest}"
-    :length(inches) => "{inches.numerator}/{inches.denominator} in|{input.rest}"
-  }
+  unit = if literal.kind == :length { " in" } else { "" }
+  "{literal.amount.numerator}/{literal.amount.denominator}{unit}|{input.rest}"
 }
 
 test "numbers and lengths are read exactly" {
@@ -49,6 +47,6 @@ test "a malformed literal is refused at the part that's wrong" {
 test "a printed length reads back the same" (marks: u32, per_inch: u8) {
   parts = Int(per_inch) + 1
   var input = scan.new(notation.length_text(Integer.from_int(marks), parts))
-  expect read(edit input) == :length(fraction(marks, parts))
+  expect read(edit input) == Value { kind: :length, amount: fraction(marks, parts) }
   expect input.is_at_end()
 }

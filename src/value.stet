@@ -1,0 +1,66 @@
+// What an expression can stand for, and which arithmetic on it means something.
+import ./ratio { Ratio }
+
+pub type Kind = number | length
+
+// A length's amount is in inches.
+pub data Value { kind: Kind, amount: Ratio }
+
+pub type Operator = add | subtract | multiply | divide
+
+// Why a calculation has no meaning.
+pub type Refusal = mismatch(Operator, Kind, Kind) | division_by_zero
+
+table result_kind(operator: Operator, left: Kind, right: Kind) -> Kind? {
+  _                 | :number | :number => :number
+  :add or :subtract | :length | :length => :length
+  :multiply         | :number | :length => :length
+  :multiply         | :length | :number => :length
+  :divide           | :length | :number => :length
+  :divide           | :length | :length => :number
+  _                 | _       | _       => none
+}
+
+// The power of an inch that a kind is measured in.
+spec fn dimension(kind: Kind) -> Int {
+  if kind == :length { 1 } else { 0 }
+}
+
+// Whether the units work out to `answer`, by dimensional analysis and without the table above.
+spec fn units_agree(operator: Operator, left: Kind, right: Kind, answer: Kind) -> Bool {
+  match operator {
+    :add | :subtract => left == right and answer == left
+    :multiply => dimension(answer) == dimension(left) + dimension(right)
+    :divide => dimension(answer) == dimension(left) - dimension(right)
+  }
+}
+
+pub fn Operator.apply(self, left: Value, right: Value) -> Value {
+  spec has_units = units_agree(self, left.kind, right.kind, :number)
+    or units_agree(self, left.kind, right.kind, :length)
+  claim succeeds == (has_units and not (self == :divide and right.amount.is_zero()))
+  claim if succeeds { units_agree(self, left.kind, right.kind, result.kind) }
+
+  kind =
+    result_kind(self, left.kind, right.kind) else fail Refusal.mismatch(self, left.kind, right.kind)
+  if self == :divide and right.amount.is_zero() { fail Refusal.division_by_zero }
+  amount = match self {
+    :add => left.amount.add(right.amount)
+    :subtract => left.amount.add(right.amount.neg())
+    :multiply => left.amount.mul(right.amount)
+    :divide => left.amount.div(right.amount)
+  }
+
+  Value { kind, amount }
+}
+
+pub fn Value.negate(self) -> Value { Value { kind: @kind, amount: @amount.neg() } }
+
+pub fn Refusal.message(self) -> Text {
+  match self {
+    :mismatch(:add, left, right) => "can't add a {right.name} to a {left.name}"
+    :mismatch(:subtract, left, right) => "can't subtract a {right.name} from a {left.name}"
+    :mismatch(operator, left, right) => "can't {operator.name} a {left.name} by a {right.name}"
+    :division_by_zero => "can't divide by zero"
+  }
+}
