@@ -17,6 +17,8 @@ const inch_marks: List<Text> = ["\"", "”", "\u{2033}"]
 
 pub fn starts_literal(text: Str) -> Bool { starts_with_digit(text.trim_prefix(".")) }
 
+pub fn is_unit_mark(text: Str) -> Bool { foot_marks.has(text) or inch_marks.has(text) }
+
 pub fn read(edit input: Scanner) -> Value {
   require starts_literal(input.rest)
 
