@@ -1,0 +1,47 @@
+// Works out one line, from its text to its printed answer.
+import ./lexer
+import ./notation
+import ./parser { Step }
+import ./problem { Problem }
+import ./ratio { Parts }
+import ./value { Value }
+
+// Returns none for a line that's blank or only a comment. A length is rounded to 1/per_inch.
+pub fn answer(line: Str, per_inch: Parts) -> Text? {
+  tokens = lexer.tokenize(line)
+  if tokens.is_empty() { return none }
+
+  answer_text(evaluate(parser.parse(tokens)), per_inch)
+}
+
+fn evaluate(steps: [Step]) -> Value {
+  var stack = List<Value>()
+  for step in steps {
+    value = match step.action {
+      :push(literal) => literal
+      :negate => pop(edit stack).negate()
+      :apply(operator) => {
+        right = pop(edit stack)
+        left = pop(edit stack)
+        operator.apply(left, right) catch refusal {
+          fail Problem { span: step.span, message: refusal.message() }
+        }
+      }
+    }
+
+    stack.push(value)
+  }
+
+  pop(edit stack)
+}
+
+fn pop(edit stack: List<Value>) -> Value {
+  stack.pop() else panic("the parser gives every step its operands")
+}
+
+fn answer_text(value: Value, per_inch: Parts) -> Text {
+  match value.kind {
+    :length => notation.length_text(value.amount.round(per_inch), per_inch)
+    :number => notation.number_text(value.amount)
+  }
+}

@@ -1,0 +1,45 @@
+// Returns the answer, or the part of the line that was refused and why.
+fn outcome(line: Str, per_inch: Parts = 16) -> Text {
+  text = answer(line, per_inch) catch problem {
+    return "[{line[problem.span.start..problem.span.end]}] {problem.message}"
+  }
+
+  text else "no answer"
+}
+
+test "a mixed number's hyphen isn't subtraction" {
+  expect outcome(`3-1/2"`) == `3-1/2"`
+  expect outcome(`3" - 1/2"`) == `2-1/2"`
+  expect outcome(`10' - 8' 3-1/2"`) == `1' 8-1/2"`
+  expect outcome(`2 * 3-1/2"`) == `7"`
+  expect outcome(`-8' 3-1/2" + 8'`) == `-3-1/2"`
+  expect outcome(`3 - 1/2"`) == "[-] can't subtract a length from a number"
+}
+
+test "a fraction bar isn't division" {
+  expect outcome("12' / 3/4") == `16' 0"`
+  expect outcome("12' / 3 / 4") == `1' 0"`
+  expect outcome("7' / 3-1/2") == `2' 0"`
+  expect outcome(`1 / 2"`) == "[/] can't divide a number by a length"
+}
+
+test "only the final length is rounded" {
+  expect outcome(`1" / 3`) == `5/16"`
+  expect outcome(`1" / 3 * 300`) == `8' 4"`
+  expect outcome(`1/64" + 1/64" + 1/64" + 1/64"`) == `1/16"`
+  expect outcome(`8' / 7"`) == "13-5/7"
+  expect outcome("0.1 + 0.2") == "3/10"
+}
+
+test "rounding carries, sends a tie away from zero, and leaves no sign on zero" {
+  expect outcome(`7' 11-63/64"`) == `8' 0"`
+  expect outcome(`1/32"`) == `1/16"`
+  expect outcome(`-1/32"`) == `-1/16"`
+  expect outcome(`-1/64"`) == `0"`
+  expect outcome(`1/32"`, per_inch: 32) == `1/32"`
+}
+
+test "meaningless arithmetic is refused at its operator" {
+  expect outcome(`2 * 8' + 3`) == "[+] can't add a number to a length"
+  expect outcome(`8' / (1' - 12")`) == "[/] can't divide by zero"
+}
