@@ -3,6 +3,7 @@ import cli
 import io
 import printf
 import ./calculator
+import ./precision { Precision }
 
 const exit_refused_line: u8 = 1
 const exit_unreadable_input: u8 = 2
@@ -10,9 +11,11 @@ const exit_unreadable_input: u8 = 2
 // Calculates exactly with feet and fractional inches, one expression to a line.
 data Options {
   file: cli.FileOrDash?,  // the file to read, in place of standard input
+  // the fraction of an inch that lengths print to
+  round_to: Precision = Precision { per_inch: 16 },
 }
 
-Options is cli.Cli { file as "FILE" }
+Options is cli.Cli { file as "FILE", round_to as "-r --round-to FRACTION" }
 
 // Returns false if any line was refused.
 fn answer_lines(options: Options) -> Bool {
@@ -28,7 +31,7 @@ fn answer_lines(options: Options) -> Bool {
 
     // A byte that isn't UTF-8 becomes U+FFFD, which is refused anywhere but in a comment.
     line = bytes.utf8_lossy()
-    answer = calculator.answer(line, 16) catch problem {
+    answer = calculator.answer(line, options.round_to.per_inch) catch problem {
       place = "{source}:{line_number}:{problem.column(line)}"
       io.print_error("{place}: {problem.message}\n{problem.underline(line)}")
       all_answered = false
