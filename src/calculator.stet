@@ -1,10 +1,10 @@
 // Works out one line, from its text to its printed answer.
 import ./lexer
 import ./notation
-import ./parser { Step }
+import ./parser { Action, Step }
 import ./problem { Problem }
 import ./ratio { Parts }
-import ./value { Value }
+import ./value { Value, pitch_run }
 
 // Returns none for a line that's blank or only a comment. A length is rounded to 1/per_inch.
 pub fn answer(line: Str, per_inch: Parts) -> Text? {
@@ -17,22 +17,26 @@ pub fn answer(line: Str, per_inch: Parts) -> Text? {
 fn evaluate(steps: [Step]) -> Value {
   var stack = List<Value>()
   for step in steps {
-    value = match step.action {
-      :push(literal) => literal
-      :negate => pop(edit stack).negate()
-      :apply(operator) => {
-        right = pop(edit stack)
-        left = pop(edit stack)
-        operator.apply(left, right) catch refusal {
-          fail Problem { span: step.span, message: refusal.message() }
-        }
-      }
+    value = perform(step.action, edit stack) catch refusal {
+      fail Problem { span: step.span, message: refusal.message() }
     }
 
     stack.push(value)
   }
 
   pop(edit stack)
+}
+
+// Takes the action's operands off the stack, and returns its result.
+fn perform(action: Action, edit stack: List<Value>) -> Value {
+  match action {
+    :push(literal) => literal
+    :negate => pop(edit stack).negate()
+    :apply(operator) => {
+      right = pop(edit stack)
+      operator.apply(pop(edit stack), right)
+    }
+  }
 }
 
 fn pop(edit stack: List<Value>) -> Value {
@@ -43,5 +47,6 @@ fn answer_text(value: Value, per_inch: Parts) -> Text {
   match value.kind {
     :length => notation.length_text(value.amount.round(per_inch), per_inch)
     :number => notation.number_text(value.amount)
+    :pitch => "{notation.number_text(value.amount)}:{pitch_run}"
   }
 }

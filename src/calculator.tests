@@ -43,3 +43,20 @@ test "meaningless arithmetic is refused at its operator" {
   expect outcome(`2 * 8' + 3`) == "[+] can't add a number to a length"
   expect outcome(`8' / (1' - 12")`) == "[/] can't divide by zero"
 }
+
+test "a pitch is written as its rise in 12" {
+  expect outcome("6:12") == "6:12"
+  expect outcome(each("4-1/2:12", "4 1/2:12", "(4.5:12)")) == "4-1/2:12"
+  expect outcome("6:10") == "[6:10] a pitch is inches of rise in 12, written like 6:12"
+  expect outcome("6:12-1/2").starts_with("[6:12-1/2] a pitch is inches of rise in 12")
+  expect outcome("6: 12").starts_with("[6:] a pitch is inches of rise in 12")
+  expect outcome(each("6 : 12", `6":12"`)).starts_with("[:] a pitch is written with no spaces")
+}
+
+test "a pitch takes no part in arithmetic" {
+  expect outcome("8' + 6:12") == "[+] can't add a pitch to a length"
+  expect outcome("6:12 - 4:12") == "[-] can't subtract a pitch from a pitch"
+  expect outcome("6:12 * 10'") == "[*] can't multiply a pitch by a length"
+  expect outcome("6:12 / 2") == "[/] can't divide a pitch by a number"
+  expect outcome("-6:12") == "[-] a pitch can't be negative"
+}

@@ -64,6 +64,7 @@ fn complaint_about(character: Char) -> Text {
     '-' => "this hyphen is ambiguous: put a space on each side to subtract, or write a mixed number like 3-1/2"
     '/' =>
       "this slash is ambiguous: put a space on each side to divide, or write a fraction like 3/4"
+    ':' => "a pitch is written with no spaces or marks, like 6:12"
     _ if literal.is_unit_mark("{character}") =>
       "a foot or inch mark goes right after its number, as in 8' 3\""
     '!'..='~' => "unexpected character {character}"

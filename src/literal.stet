@@ -1,12 +1,12 @@
-// Reads one number or length, as it's written. A literal is read whole before any operator is
-// looked for, which is why its hyphen and its fraction bar can't be taken for one.
+// Reads one number, length or pitch, as it's written. A literal is read whole before any operator
+// is looked for, which is why its hyphen and its fraction bar can't be taken for one.
 import big { Integer, Nat }
 import scan { Scanner }
 import system
 import ./notation { inches_per_foot }
 import ./problem { Problem, Span }
 import ./ratio { Ratio }
-import ./value { Value }
+import ./value { Value, pitch_run }
 
 pub const blanks = ascii_set(" \t")
 const digits = ascii_set("0123456789")
@@ -22,7 +22,16 @@ pub fn is_unit_mark(text: Str) -> Bool { foot_marks.has(text) or inch_marks.has(
 pub fn read(edit input: Scanner) -> Value {
   require starts_literal(input.rest)
 
+  start = input.offset()
   amount = read_amount(edit input)
+  if input.eat(":") {
+    if not starts_literal(input.rest) or read_amount(edit input) != Ratio.from_int(pitch_run) {
+      fail problem_since(input, start, "a pitch is inches of rise in 12, written like 6:12")
+    }
+
+    return Value { kind: :pitch, amount }
+  }
+
   if eat_any(edit input, inch_marks) { return Value { kind: :length, amount } }
   if eat_any(edit input, foot_marks) {
     return Value { kind: :length, amount: read_after_feet(edit input, amount) }

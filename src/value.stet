@@ -1,15 +1,18 @@
 // What an expression can stand for, and which arithmetic on it means something.
 import ./ratio { Ratio }
 
-pub type Kind = number | length
+pub type Kind = number | length | pitch
 
-// A length's amount is in inches.
+// A pitch is inches of rise for this many inches of run.
+pub const pitch_run = 12
+
+// A length's amount is in inches, and a pitch's is its rise.
 pub data Value { kind: Kind, amount: Ratio }
 
 pub type Operator = add | subtract | multiply | divide
 
 // Why a calculation has no meaning.
-pub type Refusal = mismatch(Operator, Kind, Kind) | division_by_zero
+pub type Refusal = mismatch(Operator, Kind, Kind) | division_by_zero | negative_pitch
 
 table result_kind(operator: Operator, left: Kind, right: Kind) -> Kind? {
   _                 | :number | :number => :number
@@ -27,7 +30,9 @@ spec fn dimension(kind: Kind) -> Int {
 }
 
 // Whether the units work out to `answer`, by dimensional analysis and without the table above.
+// A pitch takes no part in arithmetic.
 spec fn units_agree(operator: Operator, left: Kind, right: Kind, answer: Kind) -> Bool {
+  if left == :pitch or right == :pitch or answer == :pitch { return false }
   match operator {
     :add | :subtract => left == right and answer == left
     :multiply => dimension(answer) == dimension(left) + dimension(right)
@@ -54,7 +59,12 @@ pub fn Operator.apply(self, left: Value, right: Value) -> Value {
   Value { kind, amount }
 }
 
-pub fn Value.negate(self) -> Value { Value { kind: @kind, amount: @amount.neg() } }
+pub fn Value.negate(self) -> Value {
+  claim fails == (@kind == :pitch)
+
+  if @kind == :pitch { fail Refusal.negative_pitch }
+  Value { kind: @kind, amount: @amount.neg() }
+}
 
 pub fn Refusal.message(self) -> Text {
   match self {
@@ -62,5 +72,6 @@ pub fn Refusal.message(self) -> Text {
     :mismatch(:subtract, left, right) => "can't subtract a {right.name} from a {left.name}"
     :mismatch(operator, left, right) => "can't {operator.name} a {left.name} by a {right.name}"
     :division_by_zero => "can't divide by zero"
+    :negative_pitch => "a pitch can't be negative"
   }
 }

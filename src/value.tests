@@ -10,7 +10,7 @@ fn inches(top: Int, bottom: Int = 1) -> Value {
 
 test "lengths add, subtract and scale" {
   expect Operator.add.apply(inches(7, 2), inches(3, 4)) == inches(17, 4)
-  expect Operator.subtract.apply(inches(1), inches(3)) == inches(2).negate()
+  expect Operator.subtract.apply(inches(1), inches(3)) == inches(-2)
   expect Operator.multiply.apply(number(3), inches(3, 2)) == inches(9, 2)
   expect Operator.divide.apply(inches(12), number(3, 4)) == inches(16)
 }
