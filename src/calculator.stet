@@ -4,7 +4,7 @@ import ./notation
 import ./parser { Action, Step }
 import ./problem { Problem }
 import ./ratio { Parts }
-import ./value { Value, pitch_run }
+import ./value { Refusal, Value, pitch_run }
 
 // Returns none for a line that's blank or only a comment. A length is rounded to 1/per_inch.
 pub fn answer(line: Str, per_inch: Parts) -> Text? {
@@ -17,7 +17,7 @@ pub fn answer(line: Str, per_inch: Parts) -> Text? {
 fn evaluate(steps: [Step]) -> Value {
   var stack = List<Value>()
   for step in steps {
-    value = perform(step.action, edit stack) catch refusal {
+    value = perform(step.action, edit stack) catch Refusal(refusal) {
       fail Problem { span: step.span, message: refusal.message() }
     }
 
@@ -35,6 +35,13 @@ fn perform(action: Action, edit stack: List<Value>) -> Value {
     :apply(operator) => {
       right = pop(edit stack)
       operator.apply(pop(edit stack), right)
+    }
+    :call(call) => {
+      run = pop(edit stack)
+      call.function.call(pop(edit stack), run) catch bad {
+        span = if bad is :not_a_pitch(_) { call.pitch } else { call.run }
+        fail Problem { span, message: bad.message() }
+      }
     }
   }
 }

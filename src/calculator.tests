@@ -60,3 +60,28 @@ test "a pitch takes no part in arithmetic" {
   expect outcome("6:12 / 2") == "[/] can't divide a pitch by a number"
   expect outcome("-6:12") == "[-] a pitch can't be negative"
 }
+
+test "a pitch and a run give the rise" {
+  expect outcome("rise(6:12, 10')") == `5' 0"`
+  expect outcome(`rise (4-1/2:12,(24' - 1-1/2") / 2) + 4"`) == `4' 9-3/4"`
+  expect outcome("2 * rise(6:12, rise(6:12, 10'))") == `5' 0"`
+  expect outcome(each("rise(0:12, 10')", "rise(6:12, 0')")) == `0"`
+}
+
+test "a bad argument is pointed to" {
+  expect outcome("rise(6/12, 10')") == "[6/12] expected a pitch like 6:12, but this is a number"
+  expect outcome("rise(10', 6:12)") == "[10'] expected a pitch like 6:12, but this is a length"
+  expect outcome("rise(6:12, (5) * 2)") == "[(5) * 2] expected a run like 10', but this is a number"
+  expect outcome("rise(6:12, 1' - 2')") == "[1' - 2'] a run can't be negative"
+}
+
+test "a malformed call is refused" {
+  usage = "rise takes a pitch and a run, as in rise(6:12, 10')"
+  expect outcome("rise 6:12") == "[rise] {usage}"
+  expect outcome("rise(6:12)") == "[)] {usage}"
+  expect outcome(`rise(6:12, 1,000")`) == "[,] {usage}"
+  expect outcome("rise(6:12, )") == "[)] expected a value here"
+  expect outcome("rise(6:12, 1'") == "[rise(] this parenthesis is never closed"
+  expect outcome(each("1,000", "rise((6:12, 1'))")).starts_with("[,] a comma only goes between")
+  expect outcome("8ft").starts_with("[ft] unknown word")
+}

@@ -2,11 +2,21 @@
 import scan { Scanner }
 import ./literal { blanks, problem_since }
 import ./problem { Span }
+import ./roof { Function }
 import ./value { Operator, Value }
 
-pub type Symbol = literal(Value) | operator(Operator) | minus_sign | open | close
+pub type Symbol =
+  | literal(Value)
+  | operator(Operator)
+  | minus_sign
+  | open(Function?)  // An opening parenthesis, along with any function's name before it.
+  | comma
+  | close
 
 pub data Token { symbol: Symbol, span: Span }
+
+const letters = ascii_set_where(c => c is 'a'..='z' | 'A'..='Z')
+const unknown_word = `unknown word: write lengths like 8' 3" and pitches like 6:12, or use rise`
 
 // Whether there's a space, a tab or an end of the line on both sides of the span.
 pub spec fn stands_apart(line: [u8], span: Span) -> Bool {
@@ -40,10 +50,20 @@ fn read_symbol(edit input: Scanner, follows_value: Bool) -> Symbol {
   if literal.starts_literal(input.rest) { return :literal(literal.read(edit input)) }
 
   start = input.offset()
+  word = input.eat_while(letters)
+  if not word.is_empty() {
+    function = Function.from_name(word) else fail problem_since(input, start, unknown_word)
+    missing_parenthesis = problem_since(input, start, function.usage())
+    input.skip_while(blanks)
+    if not input.eat("(") { fail missing_parenthesis }
+    return :open(function)
+  }
+
   character = input.next() else panic("the caller has checked for the end of the line")
   is_spaced = is_gap(input.text, start - 1) and is_gap(input.text, input.offset())
   match character {
-    '(' => :open
+    '(' => :open(none)
+    ',' => :comma
     ')' => :close
     '+' => :operator(:add)
     '*' => :operator(:multiply)

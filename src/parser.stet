@@ -2,18 +2,23 @@
 // algorithm, which needs no recursion, so parentheses can nest to any depth.
 import ./lexer { Token }
 import ./problem { Problem, Span }
+import ./roof { Function }
 import ./value { Operator, Value }
 
 // What to do to a stack of values.
-pub type Action = push(Value) | negate | apply(Operator)
+pub type Action = push(Value) | negate | apply(Operator) | call(Call)
+
+// The spans are those of the arguments, for an error to point to.
+pub data Call { function: Function, pitch: Span, run: Span }
 
 pub data Step { action: Action, span: Span }
 
 // A parenthesis that's still open. The steps that were waiting outside it are left alone until it
-// closes.
-data Group { open: Span, waiting_outside: Size }
+// closes. `open` and `comma` are positions among the tokens.
+data Group { function: Function?, open: Size, comma: Size? = none, waiting_outside: Size }
 
 type Parser {
+  tokens: [Token],
   steps: List<Step> = [],
   waiting: List<Step> = [],  // Operators whose right side isn't complete yet.
   groups: List<Group> = [],
@@ -24,9 +29,9 @@ type Parser {
 pub fn parse(tokens: [Token]) -> List<Step> {
   require not tokens.is_empty()
 
-  var parser = Parser {}
-  for token in tokens {
-    if parser.needs_value { parser.before_value(token) } else { parser.after_value(token) }
+  var parser = Parser { tokens }
+  for at in 0..tokens.size {
+    if parser.needs_value { parser.before_value(at) } else { parser.after_value(at) }
   }
 
   if parser.needs_value {
@@ -35,48 +40,73 @@ pub fn parse(tokens: [Token]) -> List<Step> {
   }
 
   if parser.groups.last() is some(group) {
-    fail Problem { span: group.open, message: "this parenthesis is never closed" }
+    fail Problem { span: tokens[group.open].span, message: "this parenthesis is never closed" }
   }
 
   parser.release(0)
   parser.steps
 }
 
-fn Parser.before_value(edit self, token: Token) {
-  span = token.span
-  match token.symbol {
+fn Parser.before_value(edit self, at: Size) {
+  span = @tokens[at].span
+  match @tokens[at].symbol {
     :literal(value) => {
       @steps.push(Step { action: :push(value), span })
       @needs_value = false
     }
     :minus_sign => @waiting.push(Step { action: :negate, span })
-    :open => @groups.push(Group { open: span, waiting_outside: @waiting.size })
+    :open(function) => @groups.push(Group { function, open: at, waiting_outside: @waiting.size })
     :operator(:subtract) => fail Problem {
       span,
       message: "there's nothing to subtract from: a minus sign touches its value, as in -3",
     }
-    :operator(_) | :close => fail Problem { span, message: "expected a value here" }
+    :operator(_) | :comma | :close => fail Problem { span, message: "expected a value here" }
   }
 }
 
-fn Parser.after_value(edit self, token: Token) {
-  span = token.span
-  match token.symbol {
+fn Parser.after_value(edit self, at: Size) {
+  span = @tokens[at].span
+  match @tokens[at].symbol {
     :operator(operator) => {
       action = Action.apply(operator)
       @release(precedence(action))
       @waiting.push(Step { action, span })
       @needs_value = true
     }
-    :close => {
-      @release(0)
-      _ = @groups.pop() else fail Problem { span, message: "this parenthesis was never opened" }
-    }
-    :literal(_) | :minus_sign | :open => fail Problem {
+    :comma => @start_run(at)
+    :close => @close_group(at)
+    :literal(_) | :minus_sign | :open(_) => fail Problem {
       span,
       message: "expected +, -, * or / before this",
     }
   }
+}
+
+// Handles the comma between a function's pitch and its run.
+fn Parser.start_run(edit self, comma: Size) {
+  span = @tokens[comma].span
+  @release(0)
+  stray = Problem { span, message: "a comma only goes between a function's pitch and its run" }
+  edit group = @groups.last() else fail stray
+  function = group.function else fail stray
+  if group.comma is not none { fail Problem { span, message: function.usage() } }
+  group.comma = comma
+  @needs_value = true
+}
+
+fn Parser.close_group(edit self, close: Size) {
+  span = @tokens[close].span
+  @release(0)
+  group = @groups.pop() else fail Problem { span, message: "this parenthesis was never opened" }
+  function = group.function else return
+  comma = group.comma else fail Problem { span, message: function.usage() }
+  call = Call { function, pitch: @between(group.open, comma), run: @between(comma, close) }
+  @steps.push(Step { action: :call(call), span: @tokens[group.open].span })
+}
+
+// Returns the span of the tokens between two others.
+fn Parser.between(self, before: Size, after: Size) -> Span {
+  Span { start: @tokens[before + 1].span.start, end: @tokens[after - 1].span.end }
 }
 
 // Moves on the innermost group's waiting operators that have at least this precedence.
@@ -90,5 +120,5 @@ fn Parser.release(edit self, lowest: Int) {
 table precedence(action: Action) -> Int {
   :apply(:add) or :apply(:subtract)    => 1
   :apply(:multiply) or :apply(:divide) => 2
-  :negate or :push(_)                  => 3
+  :negate or :push(_) or :call(_)      => 3
 }
