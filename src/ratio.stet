@@ -53,6 +53,10 @@ pub fn Ratio.neg(self) -> Ratio {
   Ratio { numerator: @numerator.neg(), denominator: @denominator }
 }
 
+pub fn Ratio.abs(self) -> Ratio {
+  Ratio { numerator: @numerator.abs(), denominator: @denominator }
+}
+
 pub fn Ratio.add(self, other: Ratio) -> Ratio {
   claim result.is_exactly(
     @top() * other.bottom() + other.top() * @bottom(),

@@ -1,0 +1,67 @@
+// Square roots of fractions, held exactly.
+import big { Integer, Nat }
+import ./ratio { Ratio }
+
+// A number whose square is a fraction. It's held as that square, with the number's own sign, so
+// -√2 is -2 and 3 is 9.
+pub type Root { signed_square: Ratio }
+
+pub fn Root.sqrt(take square: Ratio) -> Root {
+  require square.sign() >= 0
+
+  Root { signed_square: square }
+}
+
+pub fn Root.from_ratio(number: Ratio) -> Root { Root { signed_square: number.mul(number.abs()) } }
+
+pub fn Root.is_zero(self) -> Bool { @signed_square.is_zero() }
+pub fn Root.neg(self) -> Root { Root { signed_square: @signed_square.neg() } }
+
+pub fn Root.mul(self, other: Root) -> Root {
+  Root { signed_square: @signed_square.mul(other.signed_square) }
+}
+
+pub fn Root.div(self, divisor: Root) -> Root {
+  require not divisor.is_zero()
+
+  Root { signed_square: @signed_square.div(divisor.signed_square) }
+}
+
+// Returns the number as a fraction, or none if it's irrational.
+pub fn Root.to_ratio(self) -> Ratio? {
+  // √(a/b) is √(ab)/b.
+  square = @signed_square.numerator.magnitude.mul(@signed_square.denominator.magnitude)
+  root = floor_sqrt(square)
+  if root.mul(root) != square { return none }
+  Ratio(root.to_integer().mul_int(@signed_square.sign()), @signed_square.denominator)
+}
+
+// Squaring in a way that keeps the sign also keeps numbers in order.
+spec fn signed_square_of(number: Int) -> Int { number * number.abs() }
+
+// Returns an n for which n <= self * scale <= n + 1.
+pub fn Root.lower_bound(self, scale: Nat) -> Integer {
+  spec scaled = @signed_square.top() * (scale.value() * scale.value())
+  claim signed_square_of(result.value()) * @signed_square.bottom() <= scaled
+  claim scaled <= signed_square_of(result.value() + 1) * @signed_square.bottom()
+
+  top = @signed_square.numerator.magnitude.mul(scale.mul(scale))
+  division =
+    top.div_rem(@signed_square.denominator.magnitude) else panic("a denominator is never zero")
+  size = floor_sqrt(division.quotient).to_integer()
+  if @signed_square.sign() < 0 { size.add_int(1).neg() } else { size }
+}
+
+// The library's square root isn't proved, so this checks it.
+fn floor_sqrt(square: Nat) -> Nat {
+  claim result.value() * result.value() <= square.value()
+  claim square.value() < (result.value() + 1) * (result.value() + 1)
+
+  root = square.sqrt()
+  next = root.add(Nat.from_u64(1))
+  if root.mul(root).compare(square) > 0 or next.mul(next).compare(square) <= 0 {
+    panic("a square root is rounded down")
+  }
+
+  root
+}
