@@ -1,0 +1,98 @@
+// Sums of square roots, such as 3 + 2√5 - √13, held exactly.
+import big { Integer, Nat }
+import ./ratio { Ratio }
+import ./root { Root }
+
+// Like roots are always combined: no root here is zero, and none is a fraction times another. Such
+// roots are linearly independent (Besicovitch, 1940), so a sum is zero only if it has none.
+pub type RootSum { roots: List<Root> }
+
+pub data Bounds { low: Integer, high: Integer }
+
+// The precision that estimates start at. They double it until they have their answer.
+pub const first_bits = 64
+
+pub fn RootSum.from_root(take root: Root) -> RootSum {
+  if root.is_zero() { RootSum { roots: [] } } else { RootSum { roots: [root] } }
+}
+
+pub fn RootSum.from_ratio(number: Ratio) -> RootSum { RootSum.from_root(Root.from_ratio(number)) }
+
+pub fn RootSum.is_zero(self) -> Bool { @roots.is_empty() }
+
+pub fn RootSum.neg(self) -> RootSum { RootSum { roots: @roots.map(root => root.neg()) } }
+
+pub fn RootSum.add(self, other: RootSum) -> RootSum {
+  var roots = @roots, unlike = List<Root>()
+  for root in other.roots {
+    (at, multiple) = find_like(roots, root) else {
+      unlike.push(root)
+      continue
+    }
+
+    combined = roots[at].mul(Root.from_ratio(multiple.add(Ratio.from_int(1))))
+    if combined.is_zero() { roots.remove(at) } else { roots[at] = combined }
+  }
+
+  RootSum { roots: roots + unlike }
+}
+
+// Finds the one of `roots` that `root` is a fraction of, and returns its position and that
+// fraction.
+fn find_like(roots: [Root], root: Root) -> (Size, Ratio)? {
+  for at, candidate in roots {
+    if root.div(candidate).to_ratio() is some(multiple) { return (at, multiple) }
+  }
+
+  none
+}
+
+pub fn RootSum.mul(self, other: RootSum) -> RootSum {
+  if other.roots.size > @roots.size { return other.mul(self) }
+
+  // Unlike roots stay unlike when they're all multiplied by the same one.
+  var product = RootSum { roots: [] }
+  for factor in other.roots {
+    product = product.add(RootSum { roots: @roots.map(root => root.mul(factor)) })
+  }
+
+  product
+}
+
+// Returns self / divisor, or none if that's irrational.
+pub fn RootSum.fraction_of(self, divisor: RootSum) -> Ratio? {
+  require not divisor.is_zero()
+
+  if @is_zero() { return Ratio.from_int(0) }
+  if @roots.size != divisor.roots.size { return none }
+  (_, multiple) = try find_like(divisor.roots, @roots[0])
+  if @add(divisor.mul(RootSum.from_ratio(multiple.neg()))).is_zero() { multiple } else { none }
+}
+
+// Returns 1 / self, if this is a single root.
+pub fn RootSum.simple_reciprocal(self) -> RootSum? {
+  [root] = @roots else return none
+  RootSum.from_root(Root.from_ratio(Ratio.from_int(1)).div(root))
+}
+
+// Returns bounds on the sum times 2^bits.
+pub fn RootSum.bounds(self, bits: Size) -> Bounds {
+  scale = Nat.from_u64(1).shl(bits)
+  var low = Integer.from_int(0)
+  for root in @roots { low = low.add(root.lower_bound(scale)) }
+  Bounds { high: low.add_int(@roots.size), low }
+}
+
+// Returns -1, 0 or 1.
+pub fn RootSum.sign(self) -> Int {
+  if @is_zero() { return 0 }
+
+  // This ends because the sum isn't zero, and its bounds close in on it.
+  var bits = first_bits
+  loop {
+    bounds = @bounds(bits)
+    if bounds.low.sign() > 0 { return 1 }
+    if bounds.high.sign() < 0 { return -1 }
+    bits *= 2
+  }
+}
