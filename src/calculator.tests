@@ -85,3 +85,27 @@ test "a malformed call is refused" {
   expect outcome(each("1,000", "rise((6:12, 1'))")).starts_with("[,] a comma only goes between")
   expect outcome("8ft").starts_with("[ft] unknown word")
 }
+
+test "a pitch and a run give the sloping length" {
+  expect outcome("slope(6:12, 10')") == `11' 2-3/16"`
+  expect outcome("slope(12:12, 1')", per_inch: 64) == `1' 4-31/32"`
+  expect outcome("slope(5:12, 12')") == `13' 0"`
+  expect outcome("slope(0:12, 12')") == `12' 0"`
+  expect outcome("slope(6:12, 0')") == `0"`
+  expect outcome("slope(6:12, 10') * 1000000000000000000000000")
+    == `11180339887498948482045868' 4-1/8"`
+}
+
+test "roots that cancel leave an exact answer, even on a tie" {
+  expect outcome(`slope(6:12, slope(6:12, 1/40"))`) == `1/16"`
+  expect outcome(`slope(6:12, 2') - slope(24:12, 1') + 1/32"`) == `1/16"`
+  expect outcome("(slope(6:12, 3') + 3') / (slope(6:12, 2') + 2')") == "1-1/2"
+  expect outcome("1' / (slope(6:12, 2') - slope(24:12, 1'))") == "[/] can't divide by zero"
+  expect outcome("rise(1:12, slope(4:12, 1') - slope(6:12, 1'))")
+    .ends_with("a run can't be negative")
+}
+
+test "a plain number with a root in it is marked as an estimate" {
+  expect outcome("slope(6:12, 1') / 1'") == "about 1.118034"
+  expect outcome("1 - slope(1:12, 1') / 1'") == "about -0.003466"
+}

@@ -16,7 +16,9 @@ pub type Symbol =
 pub data Token { symbol: Symbol, span: Span }
 
 const letters = ascii_set_where(c => c is 'a'..='z' | 'A'..='Z')
-const unknown_word = `unknown word: write lengths like 8' 3" and pitches like 6:12, or use rise`
+
+const unknown_word =
+  `unknown word: write lengths like 8' 3" and pitches like 6:12, or use rise or slope`
 
 // Whether there's a space, a tab or an end of the line on both sides of the span.
 pub spec fn stands_apart(line: [u8], span: Span) -> Bool {

@@ -29,15 +29,15 @@ pub fn read(edit input: Scanner) -> Value {
       fail problem_since(input, start, "a pitch is inches of rise in 12, written like 6:12")
     }
 
-    return Value { kind: :pitch, amount }
+    return Value { kind: :pitch, amount: :rational(amount) }
   }
 
-  if eat_any(edit input, inch_marks) { return Value { kind: :length, amount } }
+  if eat_any(edit input, inch_marks) { return Value { kind: :length, amount: :rational(amount) } }
   if eat_any(edit input, foot_marks) {
-    return Value { kind: :length, amount: read_after_feet(edit input, amount) }
+    return Value { kind: :length, amount: :rational(read_after_feet(edit input, amount)) }
   }
 
-  Value { kind: :number, amount }
+  Value { kind: :number, amount: :rational(amount) }
 }
 
 // Reads any inches that follow the feet, and returns the whole length in inches.

@@ -9,7 +9,8 @@ fn outcome(text: Str) -> Text {
   }
 
   unit = if literal.kind == :length { " in" } else { "" }
-  "{literal.amount.numerator}/{literal.amount.denominator}{unit}|{input.rest}"
+  :rational(amount) = literal.amount else return "irrational"
+  "{amount.numerator}/{amount.denominator}{unit}|{input.rest}"
 }
 
 test "numbers and lengths are read exactly" {
@@ -47,6 +48,6 @@ test "a malformed literal is refused at the part that's wrong" {
 test "a printed length reads back the same" (marks: u32, per_inch: u8) {
   parts = Int(per_inch) + 1
   var input = scan.new(notation.length_text(Integer.from_int(marks), parts))
-  expect read(edit input) == Value { kind: :length, amount: fraction(marks, parts) }
+  expect read(edit input) == Value { kind: :length, amount: :rational(fraction(marks, parts)) }
   expect input.is_at_end()
 }

@@ -8,7 +8,10 @@ import ./precision { Precision }
 const exit_refused_line: u8 = 1
 const exit_unreadable_input: u8 = 2
 
-// Calculates exactly with feet and fractional inches, one expression to a line.
+// Calculates exactly with feet, fractional inches and roof pitches, one expression to a line:
+//   8' 3-1/2" - 2 * 3/4"     (- and / need a space on each side)
+//   rise(6:12, 10')          (the rise of a 6 in 12 pitch over a run of 10 feet)
+//   slope(6:12, 10')         (its sloping length)
 data Options {
   file: cli.FileOrDash?,  // the file to read, in place of standard input
   // the fraction of an inch that lengths print to

@@ -1,8 +1,11 @@
 // Writes numbers and lengths the way that a carpenter does.
 import big { Integer, Nat }
 import ./ratio { Parts, Ratio }
+import ./real { Real }
 
 pub const inches_per_foot = 12
+
+const decimal_places = 6
 
 // A length as it's read off a tape. `marks` counts the marks past the last whole inch.
 data Reading { is_negative: Bool, feet: Nat, inches: Nat, marks: Nat }
@@ -36,8 +39,17 @@ pub fn length_text(marks: Integer, per_inch: Parts) -> Text {
   "{sign}{reading.feet}' {zero}{mixed_text(reading.inches, fraction)}\""
 }
 
-// Writes a number exactly, such as 2-2/3.
-pub fn number_text(number: Ratio) -> Text {
+// Writes a number exactly, such as 2-2/3. One that no fraction equals is marked as an estimate.
+pub fn number_text(number: Real) -> Text {
+  if number is :rational(ratio) { return ratio_text(ratio) }
+
+  sign = if number.sign() < 0 { "-" } else { "" }
+  digits = number.round(10.pow(decimal_places)).abs().decimal().pad_start(decimal_places + 1, '0')
+  point = digits.size - decimal_places
+  "about {sign}{digits[..point]}.{digits[point..]}"
+}
+
+fn ratio_text(number: Ratio) -> Text {
   sign = if number.sign() < 0 { "-" } else { "" }
   size = number.numerator.abs()
   whole = size.div_rem_floor(number.denominator) else panic("a denominator is never zero")

@@ -16,7 +16,7 @@ test length {
   14, 10    => `1-2/5"`
 }
 
-fn number(top: Int, bottom: Int) -> Text { number_text(fraction(top, bottom)) }
+fn number(top: Int, bottom: Int) -> Text { number_text(:rational(fraction(top, bottom))) }
 
 test number {
   0, 1  => "0"

@@ -1,8 +1,9 @@
 // What a pitch and a run give.
 import ./ratio { Ratio }
+import ./real { Real }
 import ./value { Kind, Value, pitch_run }
 
-pub type Function = rise
+pub type Function = rise | slope
 
 // Why a function's arguments have no meaning.
 pub type BadArgument = not_a_pitch(Kind) | not_a_run(Kind) | negative_run
@@ -15,9 +16,11 @@ pub fn Function.call(self, pitch: Value, run: Value) -> Value {
   if run.kind != :length { fail BadArgument.not_a_run(run.kind) }
   if run.amount.sign() < 0 { fail BadArgument.negative_run }
 
-  gradient = pitch.amount.div(Ratio.from_int(pitch_run))
+  :rational(rise) = pitch.amount else panic("a pitch only comes from a literal")
+  gradient = rise.div(Ratio.from_int(pitch_run))
   per_inch_of_run = match self {
-    :rise => gradient
+    :rise => Real.rational(gradient)
+    :slope => Real.sqrt(gradient.mul(gradient).add(Ratio.from_int(1)))
   }
 
   Value { kind: :length, amount: run.amount.mul(per_inch_of_run) }

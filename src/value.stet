@@ -1,5 +1,5 @@
 // What an expression can stand for, and which arithmetic on it means something.
-import ./ratio { Ratio }
+import ./real { Real }
 
 pub type Kind = number | length | pitch
 
@@ -7,7 +7,7 @@ pub type Kind = number | length | pitch
 pub const pitch_run = 12
 
 // A length's amount is in inches, and a pitch's is its rise.
-pub data Value { kind: Kind, amount: Ratio }
+pub data Value { kind: Kind, amount: Real }
 
 pub type Operator = add | subtract | multiply | divide
 

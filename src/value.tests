@@ -1,11 +1,11 @@
 import ./helpers { fraction }
 
 fn number(top: Int, bottom: Int = 1) -> Value {
-  Value { kind: :number, amount: fraction(top, bottom) }
+  Value { kind: :number, amount: :rational(fraction(top, bottom)) }
 }
 
 fn inches(top: Int, bottom: Int = 1) -> Value {
-  Value { kind: :length, amount: fraction(top, bottom) }
+  Value { kind: :length, amount: :rational(fraction(top, bottom)) }
 }
 
 test "lengths add, subtract and scale" {
