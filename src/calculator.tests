@@ -109,3 +109,31 @@ test "a plain number with a root in it is marked as an estimate" {
   expect outcome("slope(6:12, 1') / 1'") == "about 1.118034"
   expect outcome("1 - slope(1:12, 1') / 1'") == "about -0.003466"
 }
+
+test "every spacing of 3-1/2 has its one meaning, or is refused" {
+  hyphen = each("-", " -", "- ", " - ")
+  slash = each("/", " /", "/ ", " / ")
+  line = "3{hyphen}1{slash}2"
+  match (hyphen, slash) {
+    ("-", "/") => expect outcome(line) == "3-1/2"
+    (" - ", "/" | " / ") => expect outcome(line) == "2-1/2"
+    (" - ", _) => expect outcome(line).starts_with("[/] this slash is ambiguous")
+    else => expect outcome(line).starts_with("[-] this hyphen is ambiguous")
+  }
+}
+
+const pieces: List<Text> = [
+  "0", "3", "1/2", ".", "'", "\"", "”", ":12", ":", " ", "-", "/", " - ", " / ", "+", "*", "(", ")",
+  ",", "slope(6:12,", "rise", "#",
+]
+
+test "any jumble gets an answer, or an error that points into it" (choices: List<u8>) {
+  var line = ""
+  for choice in choices {
+    line += pieces[choice % pieces.size]
+    _ = answer(line, 16) catch problem {
+      expect problem.span.start <= problem.span.end <= line.size
+      expect problem.underline(line).ends_with("^")
+    }
+  }
+}
