@@ -8,10 +8,16 @@ pub data Span { start: Size, end: Size }
 pub data Problem { span: Span, message: Text }
 
 // Returns the column where the problem starts, counting characters from 1.
-pub fn Problem.column(self, line: Str) -> Int { line[..@span.start].char_count() + 1 }
+pub fn Problem.column(self, line: Str) -> Int {
+  require @span.start <= line.size
+
+  line[..@span.start].char_count() + 1
+}
 
 // Returns the line, and below it a row of carets under the problem.
 pub fn Problem.underline(self, line: Str) -> Text {
+  require @span.start <= @span.end <= line.size
+
   indent = unicode.display_width(printable(line[..@span.start]))
 
   // Something that's missing or invisible still gets a caret.
