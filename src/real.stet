@@ -82,6 +82,14 @@ pub fn Real.div(self, divisor: Real) -> Real {
 
 // Returns the nearest whole count of 1/parts. A tie goes away from zero.
 pub fn Real.round(self, parts: Parts) -> Integer {
+  // No other count is nearer to a fraction.
+  claim if self is :rational(ratio) {
+    every other: Int {
+      (result.value() * ratio.bottom() - ratio.top() * parts).abs()
+        <= (other * ratio.bottom() - ratio.top() * parts).abs()
+    }
+  }
+
   match self {
     :rational(ratio) => ratio.round(parts)
     :irrational(quotient) => {

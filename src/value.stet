@@ -1,4 +1,5 @@
 // What an expression can stand for, and which arithmetic on it means something.
+import ./ratio { Ratio }
 import ./real { Real }
 
 pub type Kind = number | length | pitch
@@ -40,11 +41,25 @@ spec fn units_agree(operator: Operator, left: Kind, right: Kind, answer: Kind) -
   }
 }
 
+// Whether `answer` is what the rules for fractions give, with nothing rounded.
+spec fn is_exact(operator: Operator, a: Ratio, b: Ratio, answer: Ratio) -> Bool {
+  match operator {
+    :add => answer.is_exactly(a.top() * b.bottom() + b.top() * a.bottom(), a.bottom() * b.bottom())
+    :subtract =>
+      answer.is_exactly(a.top() * b.bottom() - b.top() * a.bottom(), a.bottom() * b.bottom())
+    :multiply => answer.is_exactly(a.top() * b.top(), a.bottom() * b.bottom())
+    :divide => answer.is_exactly(a.top() * b.bottom(), a.bottom() * b.top())
+  }
+}
+
 pub fn Operator.apply(self, left: Value, right: Value) -> Value {
   spec has_units = units_agree(self, left.kind, right.kind, :number)
     or units_agree(self, left.kind, right.kind, :length)
   claim succeeds == (has_units and not (self == :divide and right.amount.is_zero()))
   claim if succeeds { units_agree(self, left.kind, right.kind, result.kind) }
+  claim if succeeds and left.amount is :rational(a) and right.amount is :rational(b) {
+    result.amount is :rational(answer) and is_exact(self, a, b, answer)
+  }
 
   kind =
     result_kind(self, left.kind, right.kind) else fail Refusal.mismatch(self, left.kind, right.kind)
