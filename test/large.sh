@@ -1,0 +1,33 @@
+#!/bin/sh
+# Runs large inputs through the built program, $PROGRAM.
+set -e
+set -u
+
+# Prints some text a number of times.
+repeat() { yes "$1" | head -n "$2" | tr -d '\n'; }
+
+expect_answer() {
+  answer=$("$PROGRAM" in)
+  [ "$answer" = "$2" ] || { echo "$1: expected $2, but got $answer" | cut -c 1-200; exit 1; }
+}
+
+{ repeat '1/3" + ' 300000; echo '0"'; } > in
+expect_answer "a long sum" "8333' 4\""
+
+{ repeat '(' 500000; printf '1"'; repeat ')' 500000; } > in
+expect_answer "deep parentheses" '1"'
+
+{ repeat 9 100000; echo "' / 3"; } > in
+expect_answer "a long number" "$(repeat 3 100000)' 0\""
+
+# Three hundred different roots cancel, and leave an exact tie.
+{
+  printf '1/32"'
+  for pitch in $(seq 1 300); do printf " + slope(%s:12, 10')" "$pitch"; done
+  for pitch in $(seq 1 300); do printf " - 2 * slope(%s:12, 5')" "$pitch"; done
+} > in
+expect_answer "many pitches" '1/16"'
+
+yes "slope(6:12, 10') - 3/4\"" | head -n 100000 > in
+"$PROGRAM" in > out
+yes "11' 1-7/16\"" | head -n 100000 | cmp - out
