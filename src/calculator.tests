@@ -105,6 +105,21 @@ test "roots that cancel leave an exact answer, even on a tie" {
     .ends_with("a run can't be negative")
 }
 
+test "a sum of roots stays below the bar through a product or a sum" {
+  share = "1' / (slope(6:12, 1') + 1')"
+  expect outcome("10' * ({share})") == `4' 8-11/16"`
+  expect outcome("({share}) * 10'") == `4' 8-11/16"`
+  expect outcome("10' * ({share} + {share})") == `9' 5-5/16"`
+}
+
+test "roots that come nearer to a tie than the first estimate can see round to their own side" {
+  sum = `slope(8:12, 4') + slope(4:12, 6') + 0.916515748535067342119015"`
+  expect outcome(sum, per_inch: 1) == `11' 3"`
+
+  quotient = "(slope(12:12, 14') + slope(7:12, 7')) / ((slope(6:12, 10') + 1') / 1')"
+  expect outcome("{quotient} + 1.010209936877058615207036\"", per_inch: 1) == `2' 4"`
+}
+
 test "a plain number with a root in it is marked as an estimate" {
   expect outcome("slope(6:12, 1') / 1'") == "about 1.118034"
   expect outcome("1 - slope(1:12, 1') / 1'") == "about -0.003466"
