@@ -1,12 +1,116 @@
 // Compares the calculator with a plain model, which shares no code with it. Each generated
-// expression is built twice: as text, and as a value in machine numbers.
+// expression is built twice: as text, and as a long decimal.
+import big { Integer }
 import ./calculator
+import ./long_decimal { Number }
+import ./problem { Problem }
 
 type Small = Int where 0 <= it <= 15
 type Denominator = Int where 1 <= it <= 16
 
+// How tightly an expression holds together, from the loosest.
+type Binding = sum | product | whole
+
+data Expression { text: Text, value: Number, binding: Binding = :whole }
+
 data Amount { whole: Small, top: Small, bottom: Denominator, has_hyphen: Bool }
 data Length { feet: Small, inches: Amount }
+
+fn Amount.written(self) -> Expression {
+  top = @top % @bottom
+  text = if top == 0 {
+    "{@whole}"
+  } else if @whole == 0 {
+    "{top}/{@bottom}"
+  } else {
+    "{@whole}{if @has_hyphen { "-" } else { " " }}{top}/{@bottom}"
+  }
+
+  Expression { text, value: Number(@whole * @bottom + top, @bottom) }
+}
+
+fn feet_and_inches(feet: Int, inches: Expression) -> Expression {
+  text = if feet == 0 { "{inches.text}\"" } else { "{feet}' {inches.text}\"" }
+  Expression { text, value: Number(feet * 12).plus(inches.value) }
+}
+
+fn Length.written(self) -> Expression { feet_and_inches(@feet, @inches.written()) }
+
+// Parentheses are only written where precedence needs them.
+fn Expression.operand(self, needed: Binding) -> Text {
+  if Int(@binding) < Int(needed) { "({@text})" } else { @text }
+}
+
+fn Expression.plus(self, other: Expression) -> Expression {
+  text = "{@text} + {other.operand(:product)}"
+  Expression { text, value: @value.plus(other.value), binding: :sum }
+}
+
+fn Expression.minus(self, other: Expression) -> Expression {
+  text = "{@text} - {other.operand(:product)}"
+  Expression { text, value: @value.minus(other.value), binding: :sum }
+}
+
+fn Expression.times(self, other: Expression) -> Expression {
+  text = "{@operand(:product)} * {other.operand(:whole)}"
+  Expression { text, value: @value.times(other.value), binding: :product }
+}
+
+fn Expression.negated(self) -> Expression {
+  Expression { text: "-{@operand(:whole)}", value: @value.negated() }
+}
+
+// If the divisor is zero, this expects the calculator to say so, and returns none.
+fn Expression.over(self, divisor: Expression) -> Expression? {
+  text = "{@operand(:product)} / {divisor.operand(:whole)}"
+  if divisor.value.sign() == 0 {
+    expect calculator.answer(text, 1) fails Problem { message: "can't divide by zero", .. }
+    return none
+  }
+
+  Expression { text, value: @value.over(divisor.value), binding: :product }
+}
+
+type Side = rise | slope
+
+// If the run is negative, this expects the calculator to say so, and returns none.
+fn Side.of(self, pitch: Expression, run: Expression) -> Expression? {
+  text = "{@name}({pitch.text}:12, {run.text})"
+  if run.value.sign() < 0 {
+    expect calculator.answer(text, 1) fails Problem { message: "a run can't be negative", .. }
+    return none
+  }
+
+  rise = run.value.times(pitch.value).over(Number(12))
+  Expression { text, value: if self == :rise { rise } else { rise.hypotenuse(run.value) } }
+}
+
+fn tape_reading(marks: Integer, per_inch: Int) -> Text {
+  if marks.negative { return "-{tape_reading(marks.neg(), per_inch)}" }
+
+  feet = marks.div_rem_floor(Integer.from_int(12 * per_inch)) else panic("a foot has marks")
+  past_feet = feet.remainder.to_int() else panic("less than a foot is left")
+  has_feet = not feet.quotient.is_zero()
+  inches = past_feet / per_inch
+  rest = past_feet % per_inch
+  common = rest.gcd(per_inch)
+  var text = if has_feet { "{feet.quotient}' " } else { "" }
+  if has_feet or inches > 0 or rest == 0 {
+    text += if rest > 0 { "{inches}-" } else { "{inches}" }
+  }
+
+  if rest > 0 { text += "{rest / common}/{per_inch / common}" }
+  text + "\""
+}
+
+fn expect_length(length: Expression, per_inch: Int) {
+  expected = tape_reading(length.value.nearest(per_inch), per_inch)
+  answer = calculator.answer(length.text, per_inch) else "no answer"
+  expect "{length.text} = {answer}" == "{length.text} = {expected}"
+
+  // An answer can be typed back in.
+  expect calculator.answer(expected, per_inch) == expected
+}
 
 type Step =
   | add(Length)
@@ -18,136 +122,25 @@ type Step =
   | rise(Amount)
   | slope(Amount)
 
-// Any more steps could overflow the model's i128s.
 type Steps = List<Step> where it.size <= 7
 
-// A value is top / bottom until a root goes into it. After that only its estimate is kept up.
-data Number { top: i128, bottom: i128, estimate: F64, is_exact: Bool = true }
-
-fn exact(top: Int, bottom: Int) -> Number {
-  Number { top, bottom, estimate: F64(top) / F64(bottom) }
-}
-
-fn plus(a: Number, b: Number) -> Number {
-  Number {
-    top: a.top * b.bottom + b.top * a.bottom,
-    bottom: a.bottom * b.bottom,
-    estimate: a.estimate + b.estimate,
-    is_exact: a.is_exact and b.is_exact,
-  }
-}
-
-fn times(a: Number, b: Number) -> Number {
-  Number {
-    top: a.top * b.top,
-    bottom: a.bottom * b.bottom,
-    estimate: a.estimate * b.estimate,
-    is_exact: a.is_exact and b.is_exact,
-  }
-}
-
-fn minus(a: Number) -> Number { times(a, exact(-1, 1)) }
-
-fn Amount.parts(self) -> Int { @whole * @bottom + @top % @bottom }
-fn Amount.value(self) -> Number { exact(@parts(), @bottom) }
-fn Length.value(self) -> Number { plus(exact(@feet * 12, 1), @inches.value()) }
-
-fn Amount.written(self) -> Text {
-  top = @top % @bottom
-  if top == 0 { return "{@whole}" }
-  if @whole == 0 { return "{top}/{@bottom}" }
-  "{@whole}{if @has_hyphen { "-" } else { " " }}{top}/{@bottom}"
-}
-
-fn Length.written(self) -> Text {
-  if @feet == 0 { "{@inches.written()}\"" } else { "{@feet}' {@inches.written()}\"" }
-}
-
-// Parentheses are only written where precedence needs them, which is around a sum.
-data Expression { text: Text, value: Number, is_sum: Bool = false }
-
-fn Expression.operand(self) -> Text {
-  if @is_sum { "({@text})" } else { @text }
-}
-
-// Returns none for a step that would divide by zero, or whose run might be negative.
 fn Expression.after(self, step: Step) -> Expression? {
   match step {
-    :add(length) => Expression {
-      text: "{@text} + {length.written()}",
-      value: plus(@value, length.value()),
-      is_sum: true,
-    }
-    :subtract(length) => Expression {
-      text: "{@text} - {length.written()}",
-      value: plus(@value, minus(length.value())),
-      is_sum: true,
-    }
-    :subtract_from(length) => Expression {
-      text: "{length.written()} - {@operand()}",
-      value: plus(length.value(), minus(@value)),
-      is_sum: true,
-    }
-    :multiply(amount) => Expression {
-      text: "{amount.written()} * {@operand()}",
-      value: times(@value, amount.value()),
-    }
-    :divide(amount) if amount.parts() > 0 => Expression {
-      text: "{@operand()} / {amount.written()}",
-      value: times(@value, exact(amount.bottom, amount.parts())),
-    }
-    :negate => Expression { text: "-{@operand()}", value: minus(@value) }
-    :rise(pitch) if @value.estimate > 1e-6 => Expression {
-      text: "rise({pitch.written()}:12, {@text})",
-      value: times(@value, exact(pitch.parts(), 12 * pitch.bottom)),
-    }
-    :slope(pitch) if @value.estimate > 1e-6 => {
-      estimate = @value.estimate * pitch.value().estimate.hypot(12.0) / 12.0
-      Expression {
-        text: "slope({pitch.written()}:12, {@text})",
-        value: Number { ..@value, estimate, is_exact: false },
-      }
-    }
-    :divide(_) | :rise(_) | :slope(_) => none
+    :add(length) => @plus(length.written())
+    :subtract(length) => @minus(length.written())
+    :subtract_from(length) => length.written().minus(self)
+    :multiply(amount) => amount.written().times(self)
+    :divide(amount) => @over(amount.written())
+    :negate => @negated()
+    :rise(pitch) => Side.rise.of(pitch.written(), self)
+    :slope(pitch) => Side.slope.of(pitch.written(), self)
   }
-}
-
-// Returns none where floating point is too near a tie to say.
-fn nearest_mark(inches: Number, per_inch: Int) -> Int? {
-  if inches.is_exact {
-    size = Int((2 * max(inches.top, -inches.top) * per_inch + inches.bottom) / (2 * inches.bottom))
-    return if inches.top < 0 { -size } else { size }
-  }
-
-  marks = inches.estimate * F64(per_inch)
-  if (marks - marks.round()).abs() > 0.499 { none } else { marks.round().to_int() }
-}
-
-fn tape_reading(marks: Int, per_inch: Int) -> Text {
-  if marks < 0 { return "-{tape_reading(-marks, per_inch)}" }
-
-  feet = marks / per_inch / 12
-  inches = marks / per_inch % 12
-  rest = marks % per_inch
-  common = rest.gcd(per_inch)
-  var text = if feet > 0 { "{feet}' " } else { "" }
-  if feet > 0 or inches > 0 or rest == 0 {
-    text += if rest > 0 { "{inches}-" } else { "{inches}" }
-  }
-
-  if rest > 0 { text += "{rest / common}/{per_inch / common}" }
-  text + "\""
 }
 
 test "every answer agrees with the model" (first: Length, steps: Steps, per_inch: Denominator) {
-  var expression = Expression { text: first.written(), value: first.value() }
+  var expression = first.written()
   for step in steps {
     expression = expression.after(step) else continue
-    marks = nearest_mark(expression.value, per_inch) else continue
-    expected = tape_reading(marks, per_inch)
-    expect calculator.answer(expression.text, per_inch) == expected
-
-    // An answer can be typed back in.
-    expect calculator.answer(expected, per_inch) == expected
+    expect_length(expression, per_inch)
   }
 }
