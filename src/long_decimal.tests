@@ -19,6 +19,8 @@ pub fn Number.new(top: Int, bottom: Int = 1) -> Number {
   Number { scaled: quotient(one.mul_int(top), Integer.from_int(bottom)) }
 }
 
+pub fn Number.whole(number: Integer) -> Number { Number { scaled: one.mul(number) } }
+
 pub fn Number.negated(self) -> Number { Number { scaled: @scaled.neg() } }
 pub fn Number.plus(self, other: Number) -> Number { Number { scaled: @scaled.add(other.scaled) } }
 pub fn Number.minus(self, other: Number) -> Number { Number { scaled: @scaled.sub(other.scaled) } }

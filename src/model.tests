@@ -1,6 +1,7 @@
 // Compares the calculator with a plain model, which shares no code with it. Each generated
 // expression is built twice: as text, and as a long decimal.
 import big { Integer }
+import random { Rng }
 import ./calculator
 import ./long_decimal { Number }
 import ./problem { Problem }
@@ -142,5 +143,132 @@ test "every answer agrees with the model" (first: Length, steps: Steps, per_inch
   for step in steps {
     expression = expression.after(step) else continue
     expect_length(expression, per_inch)
+  }
+}
+
+// Builds expressions in which both sides of an operator may be compound, and checks each part of
+// them as it goes. It uses some parts again, so that roots cancel and quotients share a bottom.
+type Builder {
+  rng: Rng,
+  per_inch: Int,
+  lengths: List<Expression> = [],
+  numbers: List<Expression> = [],
+}
+
+const deepest = 4
+
+// 6:12 and 24:12 have the same root in their slopes, and 5:12 has none.
+const common_pitches = [4, 5, 6, 7, 8, 12, 24]
+
+// Writes digits / 10^places.
+fn decimal_text(digits: Integer, places: Size) -> Text {
+  padded = digits.decimal().pad_start(places + 1, '0')
+  "{padded[..padded.size - places]}.{padded[padded.size - places..]}"
+}
+
+fn Builder.amount(edit self) -> Expression {
+  if @rng.chance(0.3) {
+    places = @rng.between(1, 4)
+    digits = @rng.below(2000)
+    text = decimal_text(Integer.from_int(digits), places)
+    return Expression {
+      text: if @rng.chance(0.5) { text.trim_prefix("0") } else { text },
+      value: Number(digits, 10.pow(places)),
+    }
+  }
+
+  Amount {
+    whole: @rng.below(16),
+    top: @rng.below(16),
+    bottom: @rng.between(1, 16),
+    has_hyphen: @rng.chance(0.5),
+  }.written()
+}
+
+fn Builder.pitch(edit self) -> Expression {
+  if @rng.chance(0.2) { return @amount() }
+  rise = common_pitches[@rng.below(common_pitches.size)]
+  Expression { text: "{rise}", value: Number(rise) }
+}
+
+fn Builder.plain_length(edit self) -> Expression {
+  amount = @amount()
+  if @rng.chance(0.8) { return feet_and_inches(@rng.below(16), amount) }
+  Expression { text: "{amount.text}'", value: amount.value.times(Number(12)) }
+}
+
+fn Builder.length(edit self, depth: Int) -> Expression {
+  if @rng.chance(0.15) and @rng.choice(@lengths) is some(earlier) { return earlier }
+
+  below = depth - 1
+  built: Expression? = match if depth == 0 { @rng.below(2) } else { @rng.between(2, 11) } {
+    0 => @plain_length()
+    1 => Side.slope.of(@pitch(), @plain_length())
+    2 | 3 => @length(below).plus(@length(below))
+    4 => @length(below).minus(@length(below))
+    5 => @length(below).times(@number(below))
+    6 => @number(below).times(@length(below))
+    7 | 8 => @length(below).over(@number(below))
+    9 => @length(below).negated()
+    10 => Side.rise.of(@pitch(), @length(below))
+    else => Side.slope.of(@pitch(), @length(below))
+  }
+
+  length = built else @plain_length()
+  expect_length(length, @per_inch)
+  if depth < deepest - 1 { @lengths.push(length) }
+  length
+}
+
+fn Builder.number(edit self, depth: Int) -> Expression {
+  if @rng.chance(0.15) and @rng.choice(@numbers) is some(earlier) { return earlier }
+
+  below = depth - 1
+  built: Expression? = match if depth == 0 { 0 } else { @rng.between(1, 9) } {
+    0 => @amount()
+    1 => @number(below).plus(@number(below))
+    2 => @number(below).minus(@number(below))
+    3 => @number(below).times(@number(below))
+    4 => @number(below).over(@number(below))
+    5 => @number(below).negated()
+    else => @length(below).over(@length(below))
+  }
+
+  number = built else @amount()
+  expect_number(number)
+  if depth < deepest - 1 { @numbers.push(number) }
+  number
+}
+
+// A number prints exactly, or else to six places after "about", which takes a root.
+fn expect_number(number: Expression) {
+  answer = calculator.answer(number.text, 1) else "no answer"
+  sign = if number.value.sign() < 0 { "-" } else { "" }
+  if answer.starts_with("about") {
+    expected = "about {sign}{decimal_text(number.value.nearest(1_000_000).abs(), 6)}"
+    expect "{number.text} = {answer}" == "{number.text} = {expected}"
+    expect number.text.contains("slope")
+  } else {
+    expect (number.text, answer, mixed_value(answer).minus(number.value).sign())
+      == (number.text, answer, 0)
+  }
+}
+
+// Reads 2, 2/3 or -2-2/3.
+fn mixed_value(text: Str) -> Number {
+  if text.strip_prefix("-") is some(size) { return mixed_value(size).negated() }
+  if text.cut('-') is (whole, some(part)) { return mixed_value(whole).plus(mixed_value(part)) }
+  if text.cut('/') is (top, some(bottom)) { return mixed_value(top).over(mixed_value(bottom)) }
+  Number.whole(Integer.parse_decimal(text) else panic("expected digits"))
+}
+
+test "every part of a branching expression agrees with the model" (
+  seed: u64,
+  per_inch: Denominator,
+) {
+  var builder = Builder { rng: random.new(seed), per_inch }
+  for depth in 1..=deepest {
+    _ = builder.length(depth)
+    _ = builder.number(depth)
   }
 }
