@@ -166,15 +166,20 @@ fn decimal_text(digits: Integer, places: Size) -> Text {
   "{padded[..padded.size - places]}.{padded[padded.size - places..]}"
 }
 
+fn decimal(digits: Integer, places: Size) -> Expression {
+  Expression {
+    text: decimal_text(digits, places),
+    value: Number.whole(digits).over(ten_to(places)),
+  }
+}
+
+fn ten_to(power: Size) -> Number { Number.whole(Integer.from_int(10).pow(power)) }
+
 fn Builder.amount(edit self) -> Expression {
   if @rng.chance(0.3) {
-    places = @rng.between(1, 4)
-    digits = @rng.below(2000)
-    text = decimal_text(Integer.from_int(digits), places)
-    return Expression {
-      text: if @rng.chance(0.5) { text.trim_prefix("0") } else { text },
-      value: Number(digits, 10.pow(places)),
-    }
+    number = decimal(Integer.from_int(@rng.below(2000)), @rng.between(1, 4))
+    if @rng.chance(0.5) { return number }
+    return Expression { ..number, text: number.text.trim_prefix("0") }
   }
 
   Amount {
@@ -270,5 +275,79 @@ test "every part of a branching expression agrees with the model" (
   for depth in 1..=deepest {
     _ = builder.length(depth)
     _ = builder.number(depth)
+  }
+}
+
+// Adds the decimals of this many places that bring a length nearest to a tie, on either side.
+fn expect_beside_tie(length: Expression, per_inch: Int, places: Size) {
+  tie = Number.whole(length.value.nearest(per_inch)).plus(Number(3, 2)).over(Number(per_inch))
+  nearest = tie.minus(length.value).times(ten_to(places)).nearest(1)
+  for digits in [nearest.sub_int(1), nearest, nearest.add_int(1)] {
+    nudged = length.plus(feet_and_inches(0, decimal(digits, places)))
+    expect_length(nudged, per_inch)
+    expect_length(nudged.negated(), per_inch)
+  }
+}
+
+fn Builder.check_ties(edit self, length: Expression) {
+  // The calculator's first three estimates have about 19, 38 and 77 places.
+  expect_beside_tie(length, @per_inch, @rng.between(2, 80))
+  expect_beside_tie(length, @per_inch, @rng.between(18, 26))
+}
+
+test "a length beside a tie rounds to its own side" (seed: u64, per_inch: Denominator) {
+  var builder = Builder { rng: random.new(seed), per_inch }
+  for depth in 0..deepest { builder.check_ties(builder.length(depth)) }
+}
+
+// Returns a sum of one to three slopes, which may be negative.
+fn Builder.slopes(edit self) -> Expression {
+  var total = @plain_length()
+  for _ in 0..@rng.between(1, 3) {
+    slope = Side.slope.of(@pitch(), @plain_length()) else panic("a plain length isn't negative")
+    total = if @rng.chance(0.7) { total.plus(slope) } else { total.minus(slope) }
+  }
+
+  total
+}
+
+// Only a sum keeps its roots below the bar, and the bounds on both halves then matter.
+test "quotients of sums of slopes round to their own side of a tie" (
+  seed: u64,
+  per_inch: Denominator,
+) {
+  var builder = Builder { rng: random.new(seed), per_inch }
+  bottom = builder.slopes().over(builder.plain_length()) else return
+  first = builder.slopes().over(bottom) else return
+  second = builder.slopes().over(bottom) else return
+  for length in [first, second, first.plus(second), first.minus(second), bottom.times(first)] {
+    builder.check_ties(length)
+  }
+}
+
+test "a run beside zero is refused only if it's negative" (seed: u64) {
+  var builder = Builder { rng: random.new(seed), per_inch: 16 }
+  for depth in 0..deepest {
+    length = builder.length(depth)
+    size = if length.value.sign() < 0 { length.negated() } else { length }
+    places = builder.rng.between(2, 80)
+    digits = size.value.times(ten_to(places)).nearest(1)
+    run = size.minus(feet_and_inches(0, decimal(digits, places)))
+    if Side.slope.of(builder.pitch(), run) is some(slope) { expect_length(slope, 16) }
+  }
+}
+
+test "roots that cancel leave an exact tie, and an exact number" (seed: u64) {
+  var builder = Builder { rng: random.new(seed), per_inch: 1 }
+  a = builder.length(2)
+  b = builder.length(2)
+  n = builder.number(2)
+  half = Expression { text: `1/2"`, value: Number(1, 2) }
+  zero = a.plus(b).times(n).minus(n.times(b)).minus(a.times(n))
+  expect calculator.answer(half.plus(zero).text, 1) == `1"`
+  expect calculator.answer(zero.minus(half).text, 1) == `-1"`
+  expect a.over(zero) is none
+  if a.times(n).over(n.times(a).plus(a.times(n))) is some(ratio) {
+    expect calculator.answer(ratio.text, 1) == "1/2"
   }
 }
