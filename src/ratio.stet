@@ -1,5 +1,5 @@
 // Exact fractions of any size.
-import big { Integer }
+import big { Integer, Nat }
 
 // A fraction in lowest terms, so `==` compares values.
 pub type Ratio { pub readonly numerator: Integer, pub readonly denominator: Integer }
@@ -12,6 +12,12 @@ pub spec fn Ratio.bottom(self) -> Int { @denominator.value() }
 // Whether this is the same number as top / bottom.
 pub spec fn Ratio.is_exactly(self, top: Int, bottom: Int) -> Bool {
   bottom != 0 and @top() * bottom == top * @bottom()
+}
+
+pub proof fn sign_follows_value(number: Integer) {
+  claim number.sign() == number.value().sign()
+
+  number.magnitude.equals_by_value(Nat.zero())
 }
 
 pub fn Ratio.new(numerator: Integer, denominator: Integer) -> Ratio {

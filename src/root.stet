@@ -39,11 +39,42 @@ pub fn Root.to_ratio(self) -> Ratio? {
 // Squaring in a way that keeps the sign also keeps numbers in order.
 spec fn signed_square_of(number: Int) -> Int { number * number.abs() }
 
+// The greatest whole number whose signed square is at most `square`.
+spec fn signed_root_of(square: Int) -> Int {
+  decreases square.abs()
+  claim signed_square_of(result) <= square < signed_square_of(result + 1)
+
+  if square == 0 { return 0 }
+  if square > 0 {
+    below = signed_root_of(square - 1)
+    if signed_square_of(below + 1) <= square { below + 1 } else { below }
+  } else {
+    above = signed_root_of(square + 1)
+    if signed_square_of(above) <= square { above } else { above - 1 }
+  }
+}
+
+// The number times `scale`, rounded down and rounded up.
+pub spec fn Root.floor(self, scale: Int) -> Int {
+  signed_root_of((@signed_square.top() * (scale * scale)).floor_div(@signed_square.bottom()))
+}
+
+pub spec fn Root.ceiling(self, scale: Int) -> Int {
+  -signed_root_of((-@signed_square.top() * (scale * scale)).floor_div(@signed_square.bottom()))
+}
+
 // Returns an n for which n <= self * scale <= n + 1.
 pub fn Root.lower_bound(self, scale: Nat) -> Integer {
   spec scaled = @signed_square.top() * (scale.value() * scale.value())
   claim signed_square_of(result.value()) * @signed_square.bottom() <= scaled
   claim scaled <= signed_square_of(result.value() + 1) * @signed_square.bottom()
+  claim result.value() <= @floor(scale.value()) by {
+    at_most_root(result.value(), scaled, @signed_square.bottom())
+  }
+
+  claim @ceiling(scale.value()) <= result.value() + 1 by {
+    at_most_root(-result.value() - 1, -scaled, @signed_square.bottom())
+  }
 
   top = @signed_square.numerator.magnitude.mul(scale.mul(scale))
   division =
@@ -64,4 +95,17 @@ fn floor_sqrt(square: Nat) -> Nat {
   }
 
   root
+}
+
+proof fn at_most_root(number: Int, top: Int, bottom: Int) {
+  require bottom > 0, signed_square_of(number) * bottom <= top
+  claim number <= signed_root_of(top.floor_div(bottom))
+
+  prove signed_square_of(number) <= top.floor_div(bottom)
+
+  squares_keep_order(signed_root_of(top.floor_div(bottom)) + 1, number)
+}
+
+proof fn squares_keep_order(a: Int, b: Int) {
+  claim if a <= b { signed_square_of(a) <= signed_square_of(b) }
 }

@@ -1,6 +1,6 @@
 // Sums of square roots, such as 3 + 2√5 - √13, held exactly.
-import big { Integer, Nat }
-import ./ratio { Ratio }
+import big { Integer, Nat, power }
+import ./ratio { Ratio, sign_follows_value }
 import ./root { Root }
 
 // Like roots are always combined: no root here is zero, and none is a fraction times another. Such
@@ -75,22 +75,62 @@ pub fn RootSum.simple_reciprocal(self) -> RootSum? {
   RootSum.from_root(Root.from_ratio(Ratio.from_int(1)).div(root))
 }
 
+// The sum times 2^bits, with every root rounded down, and with every root rounded up. The true
+// value lies between the two.
+pub spec fn RootSum.at_least(self, bits: Int) -> Int {
+  @roots.sum(root => root.floor(power(2, bits)))
+}
+
+pub spec fn RootSum.at_most(self, bits: Int) -> Int {
+  @roots.sum(root => root.ceiling(power(2, bits)))
+}
+
 // Returns bounds on the sum times 2^bits.
 pub fn RootSum.bounds(self, bits: Size) -> Bounds {
+  claim result.low.value() <= @at_least(bits) and @at_most(bits) <= result.high.value()
+
+  // They're no further apart at a higher precision, so they close in on the sum.
+  claim result.high.value() - result.low.value() <= @roots.size
+
   scale = Nat.from_u64(1).shl(bits)
   var low = Integer.from_int(0)
-  for root in @roots { low = low.add(root.lower_bound(scale)) }
+  for at, root in @roots {
+    invariant low.value() <= @roots[..at].sum(each => each.floor(power(2, bits)))
+    invariant @roots[..at].sum(each => each.ceiling(power(2, bits))) <= low.value() + at
+
+    low = low.add(root.lower_bound(scale))
+  }
+
   Bounds { high: low.add_int(@roots.size), low }
+}
+
+pub spec fn RootSum.is_positive(self) -> Bool {
+  any bits: Size { @at_least(bits) > 0 }
+}
+
+pub spec fn RootSum.is_negative(self) -> Bool {
+  any bits: Size { @at_most(bits) < 0 }
+}
+
+proof fn RootSum.shows_sign(self, bits: Size) {
+  claim if @at_least(bits) > 0 { @is_positive() }
+  claim if @at_most(bits) < 0 { @is_negative() }
 }
 
 // Returns -1, 0 or 1.
 pub fn RootSum.sign(self) -> Int {
+  claim (result == 1 and @is_positive())
+    or (result == -1 and @is_negative())
+    or (result == 0 and @is_zero())
+
   if @is_zero() { return 0 }
 
   // This ends because the sum isn't zero, and its bounds close in on it.
   var bits = first_bits
   loop {
     bounds = @bounds(bits)
+    proof @shows_sign(bits)
+    proof sign_follows_value(bounds.high)
     if bounds.low.sign() > 0 { return 1 }
     if bounds.high.sign() < 0 { return -1 }
     bits *= 2
