@@ -1,7 +1,9 @@
 // Exact numbers that may have square roots in them. Arithmetic never estimates. Only `round` and
 // `sign` do, and they go on until the estimate can't affect their answer.
+part proofs/real
+
 import big { Integer }
-import ./ratio { Parts, Ratio }
+import ./ratio { Parts, Ratio, sign_follows_value }
 import ./root { Root }
 import ./root_sum { RootSum, first_bits }
 
@@ -37,10 +39,27 @@ fn Real.quotient(self) -> Quotient {
 
 pub fn Real.is_zero(self) -> Bool { self is :rational(ratio) and ratio.is_zero() }
 
+pub spec fn Quotient.has_sign(self, sign: Int) -> Bool {
+  if @top.is_zero() or @bottom.is_zero() { return sign == 0 }
+  alike =
+    (@top.is_positive() and @bottom.is_positive()) or (@top.is_negative() and @bottom.is_negative())
+  opposite =
+    (@top.is_positive() and @bottom.is_negative()) or (@top.is_negative() and @bottom.is_positive())
+  (sign == 1 and alike) or (sign == -1 and opposite)
+}
+
 // Returns -1, 0 or 1.
 pub fn Real.sign(self) -> Int {
+  claim match self {
+    :rational(ratio) => result == ratio.top().sign()
+    :irrational(quotient) => quotient.has_sign(result)
+  }
+
   match self {
-    :rational(ratio) => ratio.sign()
+    :rational(ratio) => {
+      proof sign_follows_value(ratio.numerator)
+      ratio.sign()
+    }
     :irrational(quotient) => quotient.top.sign() * quotient.bottom.sign()
   }
 }
@@ -80,6 +99,34 @@ pub fn Real.div(self, divisor: Real) -> Real {
   simplify(a.top.mul(b.bottom), a.bottom.mul(b.top))
 }
 
+// Whether top / bottom is within half a step of count / parts.
+spec fn is_nearest(count: Int, parts: Int, top: Int, bottom: Int) -> Bool {
+  bottom != 0 and 2 * (count * bottom - top * parts).abs() <= bottom.abs()
+}
+
+// Two fractions, top / unit and bottom / unit, that stand for what a quotient's halves might be.
+// Proofs have no irrational numbers, but fractions come as close to them as you like.
+spec data Candidate { top: Int, bottom: Int, unit: Int }
+
+spec fn Quotient.might_be(self, candidate: Candidate, bits: Int) -> Bool {
+  unit = candidate.unit
+  unit > 0
+    and @top.at_least(bits) * unit <= candidate.top <= @top.at_most(bits) * unit
+    and @bottom.at_least(bits) * unit <= candidate.bottom <= @bottom.at_most(bits) * unit
+}
+
+// Whether `count` is nearest to all that the quotient might be, going by this many bits of each
+// root.
+spec fn Quotient.is_settled(self, count: Int, parts: Int, bits: Int) -> Bool {
+  every candidate: Candidate {
+    if @might_be(candidate, bits) { is_nearest(count, parts, candidate.top, candidate.bottom) }
+  }
+}
+
+pub spec fn Quotient.rounds_to(self, count: Int, parts: Int) -> Bool {
+  any bits: Size { @is_settled(count, parts, bits) }
+}
+
 // Returns the nearest whole count of 1/parts. A tie goes away from zero.
 pub fn Real.round(self, parts: Parts) -> Integer {
   // No other count is nearer to a fraction.
@@ -90,13 +137,20 @@ pub fn Real.round(self, parts: Parts) -> Integer {
     }
   }
 
+  // With roots in it, the number is known to lie within bounds that all round to this count.
+  claim if self is :irrational(quotient) { quotient.rounds_to(result.value(), parts) }
+
   match self {
     :rational(ratio) => ratio.round(parts)
     :irrational(quotient) => {
       // This ends because an irrational number is never exactly halfway between two counts.
       var bits = first_bits
       loop {
-        if quotient.try_round(parts, bits) is some(count) { return count }
+        if quotient.try_round(parts, bits) is some(count) {
+          proof quotient.shows_rounding(count.value(), parts, bits)
+          return count
+        }
+
         bits *= 2
       }
     }
@@ -105,14 +159,56 @@ pub fn Real.round(self, parts: Parts) -> Integer {
 
 // Returns none unless everything within the bounds at this precision rounds the same way.
 fn Quotient.try_round(self, parts: Parts, bits: Size) -> Integer? {
+  claim if result is some(count) { @is_settled(count.value(), parts, bits) }
+
   top = @top.bounds(bits)
   bottom = @bottom.bounds(bits)
   if bottom.low.sign() <= 0 and bottom.high.sign() >= 0 { return none }
 
   // The least and the greatest quotient are both among these four.
-  count = Ratio(top.low, bottom.low).round(parts)
-  agree = Ratio(top.low, bottom.high).round(parts) == count
-    and Ratio(top.high, bottom.low).round(parts) == count
-    and Ratio(top.high, bottom.high).round(parts) == count
-  if agree { count } else { none }
+  count = round_quotient(top.low, bottom.low, parts)
+  agree = round_quotient(top.low, bottom.high, parts) == count
+    and round_quotient(top.high, bottom.low, parts) == count
+    and round_quotient(top.high, bottom.high, parts) == count
+  if not agree { return none }
+
+  proof sign_follows_value(bottom.high)
+  prove every candidate: Candidate {
+    if @might_be(candidate, bits) {
+      is_nearest(count.value(), parts, candidate.top, candidate.bottom)
+    }
+  } by {
+    scaling_keeps_order(top.low.value(), @top.at_least(bits), candidate.unit)
+    scaling_keeps_order(@top.at_most(bits), top.high.value(), candidate.unit)
+    scaling_keeps_order(bottom.low.value(), @bottom.at_least(bits), candidate.unit)
+    scaling_keeps_order(@bottom.at_most(bits), bottom.high.value(), candidate.unit)
+    corners_settle(
+      count.value(),
+      parts,
+      top.low.value(),
+      top.high.value(),
+      bottom.low.value(),
+      bottom.high.value(),
+      candidate,
+    )
+  }
+
+  count
+}
+
+fn round_quotient(top: Integer, bottom: Integer, parts: Parts) -> Integer {
+  require not bottom.is_zero()
+  claim is_nearest(result.value(), parts, top.value(), bottom.value())
+
+  ratio = Ratio(top, bottom)
+  count = ratio.round(parts)
+  proof same_fraction_rounds_alike(
+    count.value(),
+    parts,
+    ratio.top(),
+    ratio.bottom(),
+    top.value(),
+    bottom.value(),
+  )
+  count
 }
