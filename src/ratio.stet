@@ -1,5 +1,6 @@
 // Exact fractions of any size.
 import big { Integer, Nat }
+import ./exact { Fraction }
 
 // A fraction in lowest terms, so `==` compares values.
 pub type Ratio { pub readonly numerator: Integer, pub readonly denominator: Integer }
@@ -8,6 +9,7 @@ pub type Ratio { pub readonly numerator: Integer, pub readonly denominator: Inte
 // The numerator and the denominator, as claims see them.
 pub spec fn Ratio.top(self) -> Int { @numerator.value() }
 pub spec fn Ratio.bottom(self) -> Int { @denominator.value() }
+pub spec fn Ratio.value(self) -> Fraction { Fraction { top: @top(), bottom: @bottom() } }
 
 // Whether this is the same number as top / bottom.
 pub spec fn Ratio.is_exactly(self, top: Int, bottom: Int) -> Bool {
@@ -60,6 +62,8 @@ pub fn Ratio.neg(self) -> Ratio {
 }
 
 pub fn Ratio.abs(self) -> Ratio {
+  claim result.top() == @top().abs() and result.bottom() == @bottom()
+
   Ratio { numerator: @numerator.abs(), denominator: @denominator }
 }
 

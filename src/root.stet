@@ -1,39 +1,60 @@
 // Square roots of fractions, held exactly.
 import big { Integer, Nat }
-import ./ratio { Ratio }
+import ./exact { Fraction, equal_through, square_of_product }
+import ./ratio { Ratio, sign_follows_value }
 
 // A number whose square is a fraction. It's held as that square, with the number's own sign, so
 // -√2 is -2 and 3 is 9.
 pub type Root { signed_square: Ratio }
 
+// The signed square, as claims see it.
+pub spec fn Root.square(self) -> Fraction { @signed_square.value() }
+
 pub fn Root.sqrt(take square: Ratio) -> Root {
   require square.sign() >= 0
+  claim result.square() == (old square).value()
 
   Root { signed_square: square }
 }
 
-pub fn Root.from_ratio(number: Ratio) -> Root { Root { signed_square: number.mul(number.abs()) } }
+pub fn Root.from_ratio(number: Ratio) -> Root {
+  claim result.square().equals(number.value().signed_square())
+
+  Root { signed_square: number.mul(number.abs()) }
+}
 
 pub fn Root.is_zero(self) -> Bool { @signed_square.is_zero() }
 pub fn Root.neg(self) -> Root { Root { signed_square: @signed_square.neg() } }
 
 pub fn Root.mul(self, other: Root) -> Root {
+  claim result.square().equals(@square().times(other.square()))
+
   Root { signed_square: @signed_square.mul(other.signed_square) }
 }
 
 pub fn Root.div(self, divisor: Root) -> Root {
   require not divisor.is_zero()
+  claim result.square().equals(@square().over(divisor.square()))
 
   Root { signed_square: @signed_square.div(divisor.signed_square) }
 }
 
 // Returns the number as a fraction, or none if it's irrational.
 pub fn Root.to_ratio(self) -> Ratio? {
+  claim if result is some(ratio) { ratio.value().signed_square().equals(@square()) }
+
   // √(a/b) is √(ab)/b.
   square = @signed_square.numerator.magnitude.mul(@signed_square.denominator.magnitude)
   root = floor_sqrt(square)
   if root.mul(root) != square { return none }
-  Ratio(root.to_integer().mul_int(@signed_square.sign()), @signed_square.denominator)
+  top = root.to_integer().mul_int(@signed_square.sign())
+  ratio = Ratio(top, @signed_square.denominator)
+  spec unreduced = Fraction { top: top.value(), bottom: @signed_square.bottom() }
+  proof sign_follows_value(@signed_square.numerator)
+  prove unreduced.signed_square().equals(@square())
+  proof square_of_product(ratio.value(), unreduced, Fraction { top: 1 })
+  proof equal_through(ratio.value().signed_square(), unreduced.signed_square(), @square())
+  ratio
 }
 
 // Squaring in a way that keeps the sign also keeps numbers in order.

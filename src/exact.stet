@@ -1,0 +1,77 @@
+// Fractions as claims see them, by the schoolbook rules. They're never reduced, and none of this
+// runs.
+
+pub spec data Fraction { top: Int, bottom: Int = 1 }
+
+pub spec fn Fraction.equals(self, other: Fraction) -> Bool {
+  @bottom != 0 and other.bottom != 0 and @top * other.bottom == other.top * @bottom
+}
+
+pub spec fn Fraction.plus(self, other: Fraction) -> Fraction {
+  Fraction { top: @top * other.bottom + other.top * @bottom, bottom: @bottom * other.bottom }
+}
+
+pub spec fn Fraction.times(self, other: Fraction) -> Fraction {
+  Fraction { top: @top * other.top, bottom: @bottom * other.bottom }
+}
+
+pub spec fn Fraction.over(self, divisor: Fraction) -> Fraction {
+  Fraction { top: @top * divisor.bottom, bottom: @bottom * divisor.top }
+}
+
+// The square, with the number's own sign. No two numbers share one.
+pub spec fn Fraction.signed_square(self) -> Fraction {
+  Fraction { top: @top * @top.abs(), bottom: @bottom * @bottom.abs() }
+}
+
+pub proof fn equal_through(a: Fraction, b: Fraction, c: Fraction) {
+  require a.equals(b), b.equals(c)
+  claim a.equals(c)
+
+  multiply_both_sides(a.top * b.bottom, b.top * a.bottom, c.bottom)
+  multiply_both_sides(b.top * c.bottom, c.top * b.bottom, a.bottom)
+  scaling_keeps_order(a.top * c.bottom, c.top * a.bottom, b.bottom.abs())
+}
+
+// In these three, `answer` was worked out from `a` and `b`, which equal `x` and `y`.
+pub proof fn equal_product(answer: Fraction, a: Fraction, b: Fraction, x: Fraction, y: Fraction) {
+  require answer.equals(a.times(b)), a.equals(x), b.equals(y)
+  claim answer.equals(x.times(y))
+
+  multiply_both_sides(a.top * x.bottom, x.top * a.bottom, b.top * y.bottom)
+  multiply_both_sides(b.top * y.bottom, y.top * b.bottom, x.top * a.bottom)
+  equal_through(answer, a.times(b), x.times(y))
+}
+
+pub proof fn equal_quotient(answer: Fraction, a: Fraction, b: Fraction, x: Fraction, y: Fraction) {
+  require answer.equals(a.over(b)), a.equals(x), b.equals(y)
+  claim answer.equals(x.over(y))
+
+  equal_product(answer, a, Fraction { top: b.bottom, bottom: b.top }, x, Fraction {
+    top: y.bottom,
+    bottom: y.top,
+  })
+}
+
+pub proof fn equal_sum(answer: Fraction, a: Fraction, b: Fraction, x: Fraction, y: Fraction) {
+  require answer.equals(a.plus(b)), a.equals(x), b.equals(y)
+  claim answer.equals(x.plus(y))
+
+  multiply_both_sides(a.top * x.bottom, x.top * a.bottom, b.bottom * y.bottom)
+  multiply_both_sides(b.top * y.bottom, y.top * b.bottom, a.bottom * x.bottom)
+  equal_through(answer, a.plus(b), x.plus(y))
+}
+
+pub proof fn square_of_product(answer: Fraction, a: Fraction, b: Fraction) {
+  require answer.equals(a.times(b))
+  claim answer.signed_square().equals(a.signed_square().times(b.signed_square()))
+
+  signed_squares_multiply(answer.top, a.bottom * b.bottom)
+  signed_squares_multiply(a.top * b.top, answer.bottom)
+  signed_squares_multiply(a.top, b.top)
+  signed_squares_multiply(a.bottom, b.bottom)
+}
+
+proof fn signed_squares_multiply(a: Int, b: Int) {
+  claim (a * b) * (a * b).abs() == (a * a.abs()) * (b * b.abs())
+}
