@@ -62,6 +62,18 @@ pub proof fn equal_sum(answer: Fraction, a: Fraction, b: Fraction, x: Fraction, 
   equal_through(answer, a.plus(b), x.plus(y))
 }
 
+pub proof fn times_one(answer: Fraction, a: Fraction, one: Fraction) {
+  claim if one.equals(Fraction { top: 1 }) and answer.equals(a.times(one)) { answer.equals(a) } by {
+    equal_product(answer, a, one, a, Fraction { top: 1 })
+  }
+}
+
+pub proof fn over_one(answer: Fraction, a: Fraction, one: Fraction) {
+  claim if one.equals(Fraction { top: 1 }) and answer.equals(a.over(one)) { answer.equals(a) } by {
+    equal_quotient(answer, a, one, a, Fraction { top: 1 })
+  }
+}
+
 pub proof fn square_of_product(answer: Fraction, a: Fraction, b: Fraction) {
   require answer.equals(a.times(b))
   claim answer.signed_square().equals(a.signed_square().times(b.signed_square()))

@@ -3,6 +3,7 @@
 part proofs/real
 
 import big { Integer }
+import ./exact { Fraction, equal_product, equal_through, over_one, times_one, square_of_product }
 import ./ratio { Parts, Ratio, sign_follows_value }
 import ./root { Root }
 import ./root_sum { RootSum, first_bits }
@@ -13,24 +14,69 @@ pub type Real = rational(Ratio) | irrational(Quotient)
 // Clearing the roots out of a bottom could double the top's size for each one, so they stay.
 pub type Quotient { top: RootSum, bottom: RootSum }
 
-pub fn Real.sqrt(square: Ratio) -> Real {
-  require square.sign() >= 0
-
-  simplify(RootSum.from_root(Root.sqrt(square)), one())
+// Whether this is a fraction or one square root, and not a sum of them.
+pub spec fn Real.is_single(self) -> Bool {
+  match self {
+    :rational(_) => true
+    :irrational(quotient) =>
+      quotient.top.is_single() and quotient.bottom.has_square(Fraction { top: 1 })
+  }
 }
 
-fn one() -> RootSum { RootSum.from_ratio(Ratio.from_int(1)) }
+// The square of a single number, with the number's own sign.
+pub spec fn Real.square(self) -> Fraction {
+  match self {
+    :rational(ratio) => ratio.value().signed_square()
+    :irrational(quotient) => quotient.top.square()
+  }
+}
+
+pub spec fn Real.has_square(self, square: Fraction) -> Bool {
+  @is_single() and @square().equals(square)
+}
+
+pub fn Real.sqrt(square: Ratio) -> Real {
+  require square.sign() >= 0
+  claim result.has_square(square.value())
+
+  top = RootSum.from_root(Root.sqrt(square))
+  spec before = top
+  root = simplify(top, one())
+  proof equal_through(root.square(), before.square(), square.value())
+  root
+}
+
+fn one() -> RootSum {
+  claim result.has_square(Fraction { top: 1 })
+
+  RootSum.from_ratio(Ratio.from_int(1))
+}
 
 fn simplify(take top: RootSum, take bottom: RootSum) -> Real {
-  if top.fraction_of(bottom) is some(ratio) { return :rational(ratio) }
+  claim if (old top).is_single() and (old bottom).has_square(Fraction { top: 1 }) {
+    result.has_square((old top).square())
+  }
+
+  if top.fraction_of(bottom) is some(ratio) {
+    proof over_one(ratio.value().signed_square(), top.square(), bottom.square())
+    return :rational(ratio)
+  }
+
   if bottom.simple_reciprocal() is some(reciprocal) {
-    return :irrational(Quotient { top: top.mul(reciprocal), bottom: one() })
+    scaled = top.mul(reciprocal)
+    proof over_one(reciprocal.square(), Fraction { top: 1 }, bottom.square())
+    proof times_one(scaled.square(), top.square(), reciprocal.square())
+    return :irrational(Quotient { top: scaled, bottom: one() })
   }
 
   :irrational(Quotient { top, bottom })
 }
 
 fn Real.quotient(self) -> Quotient {
+  claim if @is_single() {
+    result.top.has_square(@square()) and result.bottom.has_square(Fraction { top: 1 })
+  }
+
   match self {
     :rational(ratio) => Quotient { top: RootSum.from_ratio(ratio), bottom: one() }
     :irrational(quotient) => quotient
@@ -82,11 +128,30 @@ pub fn Real.add(self, other: Real) -> Real {
 }
 
 pub fn Real.mul(self, other: Real) -> Real {
-  if self is :rational(left) and other is :rational(right) { return :rational(left.mul(right)) }
+  claim if @is_single() and other.is_single() { result.has_square(@square().times(other.square())) }
+
+  if self is :rational(left) and other is :rational(right) {
+    product = left.mul(right)
+    proof square_of_product(product.value(), left.value(), right.value())
+    return :rational(product)
+  }
 
   a = @quotient()
   b = other.quotient()
-  simplify(a.top.mul(b.top), a.bottom.mul(b.bottom))
+  top = a.top.mul(b.top)
+  bottom = a.bottom.mul(b.bottom)
+  spec (top_square, bottom_square) = (top.square(), bottom.square())
+  product = simplify(top, bottom)
+  prove if @is_single() and other.is_single() {
+    product.has_square(@square().times(other.square()))
+  } by {
+    times_one(bottom_square, a.bottom.square(), b.bottom.square())
+    equal_through(bottom_square, a.bottom.square(), Fraction { top: 1 })
+    equal_product(top_square, a.top.square(), b.top.square(), @square(), other.square())
+    equal_through(product.square(), top_square, @square().times(other.square()))
+  }
+
+  product
 }
 
 pub fn Real.div(self, divisor: Real) -> Real {

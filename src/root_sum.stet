@@ -1,5 +1,6 @@
 // Sums of square roots, such as 3 + 2√5 - √13, held exactly.
 import big { Integer, Nat, power }
+import ./exact { Fraction, equal_through }
 import ./ratio { Ratio, sign_follows_value }
 import ./root { Root }
 
@@ -12,19 +13,43 @@ pub data Bounds { low: Integer, high: Integer }
 // The precision that estimates start at. They double it until they have their answer.
 pub const first_bits = 64
 
+// Whether this is zero or one root, and has this signed square.
+pub spec fn RootSum.has_square(self, square: Fraction) -> Bool {
+  @is_single() and @square().equals(square)
+}
+
+pub spec fn RootSum.is_single(self) -> Bool { @roots.size <= 1 }
+
+// This only means something for a sum that's single.
+pub spec fn RootSum.square(self) -> Fraction {
+  claim result.bottom > 0
+
+  if @roots.size == 0 { Fraction { top: 0 } } else { @roots[0].square() }
+}
+
 pub fn RootSum.from_root(take root: Root) -> RootSum {
+  claim result.has_square((old root).square())
+
   if root.is_zero() { RootSum { roots: [] } } else { RootSum { roots: [root] } }
 }
 
-pub fn RootSum.from_ratio(number: Ratio) -> RootSum { RootSum.from_root(Root.from_ratio(number)) }
+pub fn RootSum.from_ratio(number: Ratio) -> RootSum {
+  claim result.has_square(number.value().signed_square())
+
+  RootSum.from_root(Root.from_ratio(number))
+}
 
 pub fn RootSum.is_zero(self) -> Bool { @roots.is_empty() }
 
 pub fn RootSum.neg(self) -> RootSum { RootSum { roots: @roots.map(root => root.neg()) } }
 
 pub fn RootSum.add(self, other: RootSum) -> RootSum {
+  claim if @is_zero() { result == other }
+
   var roots = @roots, unlike = List<Root>()
-  for root in other.roots {
+  for done, root in other.roots {
+    invariant if @is_zero() { roots.size == 0 and unlike == other.roots[..done] }
+
     (at, multiple) = find_like(roots, root) else {
       unlike.push(root)
       continue
@@ -40,19 +65,37 @@ pub fn RootSum.add(self, other: RootSum) -> RootSum {
 // Finds the one of `roots` that `root` is a fraction of, and returns its position and that
 // fraction.
 fn find_like(roots: [Root], root: Root) -> (Size, Ratio)? {
+  claim if result is some((at, multiple)) {
+    at < roots.size
+      and multiple.value().signed_square().equals(root.square().over(roots[at].square()))
+  }
+
   for at, candidate in roots {
-    if root.div(candidate).to_ratio() is some(multiple) { return (at, multiple) }
+    quotient = root.div(candidate)
+    if quotient.to_ratio() is some(multiple) {
+      proof equal_through(
+        multiple.value().signed_square(),
+        quotient.square(),
+        root.square().over(candidate.square()),
+      )
+      return (at, multiple)
+    }
   }
 
   none
 }
 
 pub fn RootSum.mul(self, other: RootSum) -> RootSum {
+  claim if @is_single() and other.is_single() { result.has_square(@square().times(other.square())) }
+
   if other.roots.size > @roots.size { return other.mul(self) }
 
   // Unlike roots stay unlike when they're all multiplied by the same one.
   var product = RootSum { roots: [] }
-  for factor in other.roots {
+  for done, factor in other.roots {
+    invariant if done == 0 { product.is_zero() }
+    invariant if done == 1 and @is_single() { product.has_square(@square().times(other.square())) }
+
     product = product.add(RootSum { roots: @roots.map(root => root.mul(factor)) })
   }
 
@@ -62,6 +105,12 @@ pub fn RootSum.mul(self, other: RootSum) -> RootSum {
 // Returns self / divisor, or none if that's irrational.
 pub fn RootSum.fraction_of(self, divisor: RootSum) -> Ratio? {
   require not divisor.is_zero()
+  claim if @is_single()
+      and divisor.is_single()
+      and divisor.square().top != 0
+      and result is some(ratio) {
+    ratio.value().signed_square().equals(@square().over(divisor.square()))
+  }
 
   if @is_zero() { return Ratio.from_int(0) }
   if @roots.size != divisor.roots.size { return none }
@@ -71,6 +120,9 @@ pub fn RootSum.fraction_of(self, divisor: RootSum) -> Ratio? {
 
 // Returns 1 / self, if this is a single root.
 pub fn RootSum.simple_reciprocal(self) -> RootSum? {
+  claim (result is none) == (@is_zero() or not @is_single())
+  claim if result is some(reciprocal) { reciprocal.has_square(Fraction { top: 1 }.over(@square())) }
+
   [root] = @roots else return none
   RootSum.from_root(Root.from_ratio(Ratio.from_int(1)).div(root))
 }
