@@ -87,3 +87,11 @@ pub proof fn square_of_product(answer: Fraction, a: Fraction, b: Fraction) {
 proof fn signed_squares_multiply(a: Int, b: Int) {
   claim (a * b) * (a * b).abs() == (a * a.abs()) * (b * b.abs())
 }
+
+pub proof fn equal_below_one(a: Fraction, b: Fraction) {
+  require a.equals(b), a.bottom > 0, b.bottom > 0
+  claim (a.top < a.bottom) == (b.top < b.bottom)
+
+  scaling_keeps_order(a.top, a.bottom, b.bottom)
+  scaling_keeps_order(b.top, b.bottom, a.bottom)
+}

@@ -1,11 +1,15 @@
 // Reads one number, length or pitch, as it's written. A literal is read whole before any operator
 // is looked for, which is why its hyphen and its fraction bar can't be taken for one.
-import big { Integer, Nat }
+import big { Integer, Nat, power }
 import scan { Scanner }
 import system
+import ./exact { Fraction, equal_below_one, equal_sum }
 import ./notation { inches_per_foot }
 import ./problem { Problem, Span }
 import ./ratio { Ratio }
+import ./spelling {
+  Amount, amount_at, blank_count, digit_count, fraction_at, is_fraction_at, is_number_at,
+}
 import ./value { Value, pitch_run }
 
 pub const blanks = ascii_set(" \t")
@@ -15,7 +19,11 @@ const digits = ascii_set("0123456789")
 const foot_marks: List<Text> = ["'", "’", "′"]
 const inch_marks: List<Text> = ["\"", "”", "\u{2033}"]
 
-pub fn starts_literal(text: Str) -> Bool { starts_with_digit(text.trim_prefix(".")) }
+pub fn starts_literal(text: Str) -> Bool {
+  claim result == is_number_at(text)
+
+  starts_with_digit(text.trim_prefix("."))
+}
 
 pub fn is_unit_mark(text: Str) -> Bool { foot_marks.has(text) or inch_marks.has(text) }
 
@@ -66,14 +74,35 @@ fn read_after_feet(edit input: Scanner, feet: Ratio) -> Ratio {
   feet_in_inches.add(inches)
 }
 
+// Whether the scanner has moved on by just this many bytes.
+pub spec fn has_moved(before: Scanner, after: Scanner, size: Int) -> Bool {
+  0 <= size <= before.rest.size
+    and after.text == before.text
+    and after.rest == before.rest.bytes[size..]
+}
+
+// Whether just the bytes of `amount` were read, and their exact value was given.
+spec fn has_read(before: Scanner, after: Scanner, amount: Amount?, given: Ratio) -> Bool {
+  amount is some(spelled)
+    and has_moved(before, after, spelled.size)
+    and given.value().equals(spelled.value)
+}
+
 // Reads 3, 3.5, .5, 1/2, 3-1/2 or 3 1/2.
 fn read_amount(edit input: Scanner) -> Ratio {
+  proved require is_number_at(input.rest)
+  claim succeeds == (amount_at((old input).rest) is not none)
+  claim if succeeds {
+    has_read(old input, input, amount_at((old input).rest), result)
+  }
+
   if starts_fraction(input.rest) { return read_fraction(edit input) }
 
-  whole = input.eat_while(digits)
+  whole = eat_digits(edit input)
   if input.rest.starts_with(".") and starts_literal(input.rest) {
     _ = input.eat(".")
-    decimals = input.eat_while(digits)
+    decimals = eat_digits(edit input)
+    proof joined_digits(whole, decimals)
     return Ratio(digits_value("{whole}{decimals}"), Integer.from_int(10).pow(decimals.size))
   }
 
@@ -81,21 +110,33 @@ fn read_amount(edit input: Scanner) -> Ratio {
     return Ratio.whole(digits_value(whole))
   }
 
-  if not input.eat("-") { input.skip_while(blanks) }
+  if not input.eat("-") { skip_blanks(edit input) }
+  spec part = fraction_at(input.rest)
   start = input.offset()
   fraction = read_fraction(edit input)
+  spec written = (part else Amount { value: fraction.value(), size: 0 }).value
+  proof equal_below_one(fraction.value(), written)
   if fraction.numerator.compare(fraction.denominator) >= 0 {
     fail problem_since(input, start, "the fraction in a mixed number has to be less than 1")
   }
 
-  Ratio.whole(digits_value(whole)).add(fraction)
+  mixed = Ratio.whole(digits_value(whole)).add(fraction)
+  spec count = Fraction { top: value_of_digits(whole, 10) }
+  proof equal_sum(mixed.value(), count, fraction.value(), count, written)
+  mixed
 }
 
 fn read_fraction(edit input: Scanner) -> Ratio {
+  proved require is_fraction_at(input.rest)
+  claim succeeds == (fraction_at((old input).rest) is not none)
+  claim if succeeds {
+    has_read(old input, input, fraction_at((old input).rest), result)
+  }
+
   start = input.offset()
-  top = digits_value(input.eat_while(digits))
+  top = digits_value(eat_digits(edit input))
   _ = input.eat("/")
-  bottom = digits_value(input.eat_while(digits))
+  bottom = digits_value(eat_digits(edit input))
   if input.eat(".") {
     input.skip_while(digits)
     fail problem_since(
@@ -113,6 +154,8 @@ fn read_fraction(edit input: Scanner) -> Ratio {
 }
 
 fn starts_fraction(text: Str) -> Bool {
+  claim result == is_fraction_at(text)
+
   starts_with_digit(text)
     and text[text.skip(0, digits)..].strip_prefix("/") is some(bottom)
     and starts_with_digit(bottom)
@@ -120,9 +163,29 @@ fn starts_fraction(text: Str) -> Bool {
 
 fn starts_with_digit(text: Str) -> Bool { text.get(0) is some('0'..='9') }
 
-fn after_blanks(text: Str) -> Str { text[text.skip(0, blanks)..] }
+fn after_blanks(text: Str) -> Str {
+  claim result == text.bytes[blank_count(text)..]
+
+  text[text.skip(0, blanks)..]
+}
+
+fn eat_digits(edit input: Scanner) -> Str {
+  from input
+  spec count = digit_count((old input).rest)
+  claim has_moved(old input, input, count) and result == (old input).rest.bytes[..count]
+
+  input.eat_while(digits)
+}
+
+pub fn skip_blanks(edit input: Scanner) {
+  claim has_moved(old input, input, blank_count((old input).rest))
+
+  input.skip_while(blanks)
+}
 
 fn digits_value(text: Str) -> Integer {
+  claim result.value() == value_of_digits(text, 10)
+
   number = Nat.parse_decimal(text, system.no_limit) else panic("the caller has found digits")
   number.to_integer()
 }
@@ -137,4 +200,16 @@ fn eat_any(edit input: Scanner, marks: [Text]) -> Bool {
 
 pub fn problem_since(input: Scanner, start: Size, message: Str) -> Problem {
   Problem { span: Span { start, end: input.offset() }, message }
+}
+
+proof fn joined_digits(first: [u8], second: [u8]) {
+  decreases second.size
+  claim power(10, second.size) == 10.power(second.size)
+  claim value_of_digits(first + second, 10)
+    == value_of_digits(first, 10) * 10.power(second.size) + value_of_digits(second, 10)
+
+  if second.size > 0 {
+    joined_digits(first, second[..second.size - 1])
+    prove (first + second)[..first.size + second.size - 1] == first + second[..second.size - 1]
+  }
 }

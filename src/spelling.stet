@@ -1,0 +1,127 @@
+// What the bytes of a number, a length or a pitch are worth, for claims to hold the reader to. This
+// follows README.md and NOTES.md, shares no code with the reader, and never runs.
+import ./exact { Fraction }
+
+// The first `size` bytes of some text, which are worth `value`.
+pub spec data Amount { value: Fraction, size: Int }
+
+pub spec fn digit_count(text: [u8]) -> Int {
+  claim 0 <= result <= text.size
+
+  text.find_where(c => c < '0' or c > '9') else text.size
+}
+
+pub spec fn blank_count(text: [u8]) -> Int {
+  claim 0 <= result <= text.size
+
+  text.find_where(c => c != ' ' and c != '\t') else text.size
+}
+
+// The value of the digits that the text starts with.
+spec fn whole_at(text: [u8]) -> Int { value_of_digits(text[..digit_count(text)], 10) }
+
+// Whether the text starts with this byte, and then a digit.
+spec fn has_digits_after(text: [u8], byte: u8) -> Bool {
+  text.size > 0 and text[0] == byte and digit_count(text[1..]) > 0
+}
+
+pub spec fn is_number_at(text: [u8]) -> Bool {
+  digit_count(text) > 0 or has_digits_after(text, '.')
+}
+
+pub spec fn is_fraction_at(text: [u8]) -> Bool {
+  digit_count(text) > 0 and has_digits_after(text[digit_count(text)..], '/')
+}
+
+// Returns none for anything but a fraction such as 3/4, and so for 3/0 and 3/4.5.
+pub spec fn fraction_at(text: [u8]) -> Amount? {
+  claim if result is some(amount) { 0 < amount.size <= text.size and amount.value.bottom > 0 }
+
+  if not is_fraction_at(text) { return none }
+  below = text[digit_count(text) + 1..]
+  if whole_at(below) == 0 or below.get(digit_count(below)) == '.' { return none }
+  Amount {
+    value: Fraction { top: whole_at(text), bottom: whole_at(below) },
+    size: digit_count(text) + 1 + digit_count(below),
+  }
+}
+
+// Reads 3, 3.5, .5, 1/2, 3-1/2 or 3 1/2, and returns none for what has to be refused.
+pub spec fn amount_at(text: [u8]) -> Amount? {
+  claim if result is some(amount) { 0 < amount.size <= text.size and amount.value.bottom > 0 }
+
+  if not is_number_at(text) { return none }
+  if is_fraction_at(text) { return fraction_at(text) }
+
+  whole = Amount { value: Fraction { top: whole_at(text) }, size: digit_count(text) }
+  rest = text[whole.size..]
+  if has_digits_after(rest, '.') {
+    places = digit_count(rest[1..])
+    decimals = Fraction { top: whole_at(rest[1..]), bottom: 10.power(places) }
+    return Amount { value: whole.value.plus(decimals), size: whole.size + 1 + places }
+  }
+
+  gap = if rest.get(0) == '-' { 1 } else { blank_count(rest) }
+  if not is_fraction_at(rest[gap..]) { return whole }
+  part = try fraction_at(rest[gap..])
+  if part.value.top >= part.value.bottom { return none }
+  Amount { value: whole.value.plus(part.value), size: whole.size + gap + part.size }
+}
+
+// The lemmas below come at the first rule from the other side. They start from the digits that
+// someone writes, and say that the rules above accept them whole, at their schoolbook value.
+
+pub spec fn is_digits(text: [u8]) -> Bool {
+  text.size > 0 and every c in text { '0' <= c <= '9' }
+}
+
+// Whether a number can end before this text.
+spec fn ends_number(rest: [u8]) -> Bool { rest.get(0) is not some('0'..='9' | '.') }
+
+pub proof fn fraction_is_one_number(top: [u8], bottom: [u8], rest: [u8]) {
+  require is_digits(top), is_digits(bottom), value_of_digits(bottom, 10) > 0, ends_number(rest)
+  claim is_fraction_at(top + "/" + bottom + rest)
+  claim amount_at(top + "/" + bottom + rest) == Amount {
+    value: Fraction { top: value_of_digits(top, 10), bottom: value_of_digits(bottom, 10) },
+    size: top.size + 1 + bottom.size,
+  }
+
+  digits_end(top, "/" + bottom + rest)
+  digits_end(bottom, rest)
+  prove top + "/" + bottom + rest == top + ("/" + bottom + rest)
+  prove (top + "/" + bottom + rest)[top.size + 1..] == bottom + rest
+}
+
+pub proof fn mixed_number_is_one_number(
+  whole: [u8],
+  joint: u8,
+  top: [u8],
+  bottom: [u8],
+  rest: [u8],
+) {
+  require is_digits(whole), joint == '-' or joint == ' ', is_digits(top), is_digits(bottom)
+  require value_of_digits(top, 10) < value_of_digits(bottom, 10), ends_number(rest)
+
+  spec parts = value_of_digits(bottom, 10)
+  claim amount_at(whole + [joint] + top + "/" + bottom + rest) == Amount {
+    value: Fraction {
+      top: value_of_digits(whole, 10) * parts + value_of_digits(top, 10),
+      bottom: parts,
+    },
+    size: whole.size + 1 + top.size + 1 + bottom.size,
+  }
+
+  part = top + "/" + bottom + rest
+  text = whole + [joint] + top + "/" + bottom + rest
+  prove text == whole + ([joint] + part)
+  digits_end(whole, [joint] + part)
+  fraction_is_one_number(top, bottom, rest)
+  prove text[whole.size..] == [joint] + part and text[whole.size..][1..] == part
+  prove if joint == ' ' { blank_count([joint] + part) == 1 }
+}
+
+proof fn digits_end(digits: [u8], rest: [u8]) {
+  require is_digits(digits), rest.get(0) is not some('0'..='9')
+  claim digit_count(digits + rest) == digits.size
+  claim whole_at(digits + rest) == value_of_digits(digits, 10)
+}
