@@ -95,3 +95,13 @@ pub proof fn equal_below_one(a: Fraction, b: Fraction) {
   scaling_keeps_order(a.top, a.bottom, b.bottom)
   scaling_keeps_order(b.top, b.bottom, a.bottom)
 }
+
+pub proof fn equal_wholeness(a: Fraction, b: Fraction) {
+  require a.equals(b)
+  claim if a.top % a.bottom == 0 { b.top % b.bottom == 0 } by {
+    whole = a.top / a.bottom
+    multiply_both_sides(a.top, whole * a.bottom, b.bottom)
+    scaling_keeps_order(b.top, whole * b.bottom, a.bottom.abs())
+    prove b.top == whole * b.bottom
+  }
+}

@@ -3,12 +3,13 @@
 import big { Integer, Nat, power }
 import scan { Scanner }
 import system
-import ./exact { Fraction, equal_below_one, equal_sum }
+import ./exact { Fraction, equal_below_one, equal_sum, equal_through, equal_wholeness }
 import ./notation { inches_per_foot }
 import ./problem { Problem, Span }
 import ./ratio { Ratio }
 import ./spelling {
-  Amount, amount_at, blank_count, digit_count, fraction_at, is_fraction_at, is_number_at,
+  Amount, Literal, literal_at, inches_at, foot_mark_size, inch_mark_size, amount_at, blank_count,
+  digit_count, fraction_at, is_fraction_at, is_number_at,
 }
 import ./value { Value, pitch_run }
 
@@ -27,29 +28,92 @@ pub fn starts_literal(text: Str) -> Bool {
 
 pub fn is_unit_mark(text: Str) -> Bool { foot_marks.has(text) or inch_marks.has(text) }
 
+pub spec fn is_worth(value: Value, spelled: Literal) -> Bool {
+  value.kind == spelled.kind
+    and value.amount is :rational(ratio)
+    and ratio.value().equals(spelled.value)
+}
+
 pub fn read(edit input: Scanner) -> Value {
   require starts_literal(input.rest)
+  claim succeeds == (literal_at((old input).rest) is not none)
+  claim if succeeds {
+    literal_at((old input).rest) is some(spelled)
+      and has_moved(old input, input, spelled.size)
+      and is_worth(result, spelled)
+  }
 
   start = input.offset()
+  spec text = input.rest.bytes
   amount = read_amount(edit input)
+  spec first = amount_at(text) else Amount { value: amount.value(), size: 0 }
+  prove input.rest == text[first.size..]
   if input.eat(":") {
-    if not starts_literal(input.rest) or read_amount(edit input) != Ratio.from_int(pitch_run) {
+    if not read_pitch_run(edit input) {
       fail problem_since(input, start, "a pitch is inches of rise in 12, written like 6:12")
     }
 
     return Value { kind: :pitch, amount: :rational(amount) }
   }
 
-  if eat_any(edit input, inch_marks) { return Value { kind: :length, amount: :rational(amount) } }
-  if eat_any(edit input, foot_marks) {
-    return Value { kind: :length, amount: :rational(read_after_feet(edit input, amount)) }
+  if eat_inch_mark(edit input) { return Value { kind: :length, amount: :rational(amount) } }
+  if eat_foot_mark(edit input) {
+    spec after_mark = input.rest.bytes
+    proof equal_wholeness(amount.value(), first.value)
+    proof equal_wholeness(first.value, amount.value())
+    length = read_after_feet(edit input, amount)
+    proof {
+      if inches_at(after_mark) is some(inches) {
+        twelve = Fraction { top: 12 }
+        equal_sum(
+          length.value(),
+          amount.value().times(twelve),
+          inches.value,
+          first.value.times(twelve),
+          inches.value,
+        )
+      }
+    }
+
+    return Value { kind: :length, amount: :rational(length) }
   }
 
   Value { kind: :number, amount: :rational(amount) }
 }
 
+// Reads what follows a pitch's colon, and returns whether it's 12.
+fn read_pitch_run(edit input: Scanner) -> Bool {
+  spec spelled = amount_at((old input).rest)
+  claim (succeeds and result) == (spelled is some(run) and run.value.equals(Fraction { top: 12 }))
+  claim if succeeds and result and spelled is some(run) { has_moved(old input, input, run.size) }
+
+  if not starts_literal(input.rest) { return false }
+  run = read_amount(edit input)
+  proof {
+    if spelled is some(written) {
+      if run.value().equals(Fraction { top: 12 }) {
+        equal_through(written.value, run.value(), Fraction { top: 12 })
+      }
+
+      if written.value.equals(Fraction { top: 12 }) {
+        equal_through(run.value(), written.value, Fraction { top: 12 })
+      }
+    }
+  }
+
+  run.equals_int(pitch_run)
+}
+
 // Reads any inches that follow the feet, and returns the whole length in inches.
 fn read_after_feet(edit input: Scanner, feet: Ratio) -> Ratio {
+  spec spelled = inches_at((old input).rest)
+  claim succeeds
+    == (spelled is some(inches) and (inches.size == 0 or feet.top() % feet.bottom() == 0))
+  claim if succeeds and spelled is some(inches) {
+    has_moved(old input, input, inches.size)
+      and result.value().equals(feet.value().times(Fraction { top: 12 }).plus(inches.value))
+  }
+
   feet_in_inches = feet.mul(Ratio.from_int(inches_per_foot))
   if input.rest.starts_with("-") and starts_literal(input.rest[1..]) {
     span = Span { start: input.offset(), end: input.offset() + 1 }
@@ -60,10 +124,11 @@ fn read_after_feet(edit input: Scanner, feet: Ratio) -> Ratio {
   }
 
   if not starts_literal(after_blanks(input.rest)) { return feet_in_inches }
-  input.skip_while(blanks)
+  skip_blanks(edit input)
+  spec written = amount_at(input.rest)
   start = input.offset()
   inches = read_amount(edit input)
-  if not eat_any(edit input, inch_marks) {
+  if not eat_inch_mark(edit input) {
     fail problem_since(input, start, `a number after feet needs an inch mark, as in 8' 3"`)
   }
 
@@ -71,7 +136,20 @@ fn read_after_feet(edit input: Scanner, feet: Ratio) -> Ratio {
     fail problem_since(input, start, "inches can only follow whole feet")
   }
 
-  feet_in_inches.add(inches)
+  length = feet_in_inches.add(inches)
+  proof {
+    if written is some(amount) {
+      equal_sum(
+        length.value(),
+        feet_in_inches.value(),
+        inches.value(),
+        feet.value().times(Fraction { top: 12 }),
+        amount.value,
+      )
+    }
+  }
+
+  length
 }
 
 // Whether the scanner has moved on by just this many bytes.
@@ -190,8 +268,35 @@ fn digits_value(text: Str) -> Integer {
   number.to_integer()
 }
 
+fn eat_foot_mark(edit input: Scanner) -> Bool {
+  spec size = foot_mark_size((old input).rest)
+  claim result == (size > 0) and has_moved(old input, input, size)
+
+  eat_any(edit input, foot_marks)
+}
+
+fn eat_inch_mark(edit input: Scanner) -> Bool {
+  spec size = inch_mark_size((old input).rest)
+  claim result == (size > 0) and has_moved(old input, input, size)
+
+  eat_any(edit input, inch_marks)
+}
+
 fn eat_any(edit input: Scanner, marks: [Text]) -> Bool {
-  for mark in marks {
+  spec text = (old input).rest.bytes
+  claim if result {
+    any mark in marks {
+      text.starts_with(mark) and has_moved(old input, input, mark.size)
+    }
+  } else {
+    has_moved(old input, input, 0) and every mark in marks { not text.starts_with(mark) }
+  }
+
+  for at, mark in marks {
+    invariant has_moved(old input, input, 0)
+    invariant every i in 0..at { not text.starts_with(marks[i]) }
+
+    proof utf8_match(text, mark, 0)
     if input.eat(mark) { return true }
   }
 

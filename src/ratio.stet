@@ -53,7 +53,20 @@ pub fn Ratio.from_int(number: Int) -> Ratio { Ratio.whole(Integer.from_int(numbe
 
 pub fn Ratio.sign(self) -> Int { @numerator.sign() }
 pub fn Ratio.is_zero(self) -> Bool { @numerator.is_zero() }
-pub fn Ratio.is_whole(self) -> Bool { @denominator.to_int() == 1 }
+
+// These two don't count on lowest terms, which only the library's unproved gcd gives.
+pub fn Ratio.is_whole(self) -> Bool {
+  claim result == (@top() % @bottom() == 0)
+
+  division = @numerator.div_rem_truncated(@denominator) else panic("a denominator is never zero")
+  division.remainder.is_zero()
+}
+
+pub fn Ratio.equals_int(self, number: Int) -> Bool {
+  claim result == @value().equals(Fraction { top: number })
+
+  @numerator.compare(@denominator.mul_int(number)) == 0
+}
 
 pub fn Ratio.neg(self) -> Ratio {
   claim result.top() == -@top() and result.bottom() == @bottom()

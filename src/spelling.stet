@@ -1,6 +1,7 @@
 // What the bytes of a number, a length or a pitch are worth, for claims to hold the reader to. This
 // follows README.md and NOTES.md, shares no code with the reader, and never runs.
 import ./exact { Fraction }
+import ./value { Kind }
 
 // The first `size` bytes of some text, which are worth `value`.
 pub spec data Amount { value: Fraction, size: Int }
@@ -66,6 +67,80 @@ pub spec fn amount_at(text: [u8]) -> Amount? {
   part = try fraction_at(rest[gap..])
   if part.value.top >= part.value.bottom { return none }
   Amount { value: whole.value.plus(part.value), size: whole.size + gap + part.size }
+}
+
+// These two return the size of the mark that the text starts with, or 0 if there's none.
+pub spec fn foot_mark_size(text: [u8]) -> Int {
+  claim 0 <= result <= text.size
+
+  if text.starts_with("'") {
+    1
+  } else if text.starts_with("’") or text.starts_with("′") {
+    3
+  } else {
+    0
+  }
+}
+
+pub spec fn inch_mark_size(text: [u8]) -> Int {
+  claim 0 <= result <= text.size
+
+  if text.starts_with("\"") {
+    1
+  } else if text.starts_with("”") or text.starts_with("\u{2033}") {
+    3
+  } else {
+    0
+  }
+}
+
+// The inches that follow a foot mark, which are worth 0 if none do.
+pub spec fn inches_at(text: [u8]) -> Amount? {
+  claim if result is some(amount) { 0 <= amount.size <= text.size and amount.value.bottom > 0 }
+
+  if text.get(0) == '-' and is_number_at(text[1..]) { return none }
+  gap = blank_count(text)
+  if not is_number_at(text[gap..]) { return Amount { value: Fraction { top: 0 }, size: 0 } }
+  inches = try amount_at(text[gap..])
+  mark = inch_mark_size(text[gap + inches.size..])
+  if mark == 0 {
+    none
+  } else {
+    Amount { value: inches.value, size: gap + inches.size + mark }
+  }
+}
+
+// A length is worth its inches, and a pitch its rise.
+pub spec data Literal { kind: Kind, value: Fraction, size: Int }
+
+pub spec fn literal_at(text: [u8]) -> Literal? {
+  claim if result is some(literal) { 0 < literal.size <= text.size }
+
+  first = try amount_at(text)
+  rest = text[first.size..]
+  twelve = Fraction { top: 12 }
+  if rest.get(0) == ':' {
+    run = try amount_at(rest[1..])
+    if not run.value.equals(twelve) { return none }
+    return Literal { kind: :pitch, value: first.value, size: first.size + 1 + run.size }
+  }
+
+  if inch_mark_size(rest) > 0 {
+    return Literal { kind: :length, value: first.value, size: first.size + inch_mark_size(rest) }
+  }
+
+  mark = foot_mark_size(rest)
+  if mark == 0 {
+    return Literal { kind: :number, value: first.value, size: first.size }
+  }
+
+  inches = try inches_at(rest[mark..])
+  if inches.size > 0 and first.value.top % first.value.bottom != 0 { return none }
+  Literal {
+    kind: :length,
+    value: first.value.times(twelve).plus(inches.value),
+    size: first.size + mark + inches.size,
+  }
 }
 
 // The lemmas below come at the first rule from the other side. They start from the digits that
