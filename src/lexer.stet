@@ -1,8 +1,9 @@
 // Splits a line into tokens. This is where spacing settles what a hyphen or a slash means.
 import scan { Scanner }
-import ./literal { blanks, problem_since }
+import ./literal { blanks, has_moved, is_worth, problem_since, skip_blanks }
 import ./problem { Span }
 import ./roof { Function }
+import ./spacing { Meaning, Word, letter_count, word_at, words_from, words_of }
 import ./value { Operator, Value }
 
 pub type Symbol =
@@ -26,6 +27,29 @@ pub spec fn stands_apart(line: [u8], span: Span) -> Bool {
     and (line.get(span.end) is none | some(' ' | '\t'))
 }
 
+pub spec fn means(symbol: Symbol, meaning: Meaning) -> Bool {
+  match symbol {
+    :literal(value) => meaning is :literal(spelled) and is_worth(value, spelled)
+    :operator(operator) => meaning == :operator(operator)
+    :minus_sign => meaning is :minus_sign
+    :open(function) => meaning == :open(function)
+    :comma => meaning is :comma
+    :close => meaning is :close
+  }
+}
+
+pub spec fn are_words(tokens: [Token], words: [Word]) -> Bool {
+  tokens.size == words.size and every i, token in tokens {
+    token.span.start == words[i].start
+      and token.span.end == words[i].end
+      and means(token.symbol, words[i].meaning)
+  }
+}
+
+spec fn is_scanning(input: Scanner, line: [u8]) -> Bool {
+  input.text == line and input.rest == line[input.offset()..]
+}
+
 // Stops at the end of the line, or at a comment.
 pub fn tokenize(line: Str) -> List<Token> {
   // A hyphen or a slash that touches anything, as in 3-1/2, never subtracts or divides.
@@ -35,9 +59,29 @@ pub fn tokenize(line: Str) -> List<Token> {
     }
   }
 
+  // A line is refused only if the rules say so, and otherwise each token is the word that they
+  // give.
+  claim succeeds == (words_of(line) is not none)
+  claim if succeeds { words_of(line) is some(words) and are_words(result, words) }
+
   var input = scan.new(line), tokens = List<Token>()
+  spec var done: [Word] = []
   loop {
-    input.skip_while(blanks)
+    invariant is_scanning(input, line) and are_words(tokens, done)
+    invariant every token in tokens {
+      if token.symbol is :operator(:subtract | :divide) { stands_apart(line, token.span) }
+    }
+
+    invariant match words_from(
+      line,
+      input.offset(),
+      done.last()?.meaning is some(:literal(_) | :close),
+    ) {
+      some(rest) => words_of(line) == done + rest
+      none => words_of(line) is none
+    }
+
+    skip_blanks(edit input)
     if input.is_at_end() or input.rest.starts_with("#") { return tokens }
 
     start = input.offset()
@@ -45,18 +89,30 @@ pub fn tokenize(line: Str) -> List<Token> {
     symbol = read_symbol(edit input, follows_value)
     span = Span { start, end: input.offset() }
     tokens.push(Token { symbol, span })
+    spec done += if word_at(line, start, follows_value) is some(word) { [word] } else { [] }
   }
 }
 
 fn read_symbol(edit input: Scanner, follows_value: Bool) -> Symbol {
+  spec line = (old input).text.bytes
+  spec spelled = word_at(line, (old input).offset(), follows_value)
+  proved require is_scanning(input, input.text) and not input.is_at_end()
+  claim succeeds == (spelled is not none)
+  claim if succeeds {
+    is_scanning(input, line)
+      and spelled is some(expected)
+      and input.offset() == expected.end
+      and means(result, expected.meaning)
+  }
+
   if literal.starts_literal(input.rest) { return :literal(literal.read(edit input)) }
 
   start = input.offset()
-  word = input.eat_while(letters)
+  word = eat_letters(edit input)
   if not word.is_empty() {
     function = Function.from_name(word) else fail problem_since(input, start, unknown_word)
     missing_parenthesis = problem_since(input, start, function.usage())
-    input.skip_while(blanks)
+    skip_blanks(edit input)
     if not input.eat("(") { fail missing_parenthesis }
     return :open(function)
   }
@@ -74,6 +130,14 @@ fn read_symbol(edit input: Scanner, follows_value: Bool) -> Symbol {
     '-' if not follows_value => :minus_sign
     else => fail problem_since(input, start, complaint_about(character))
   }
+}
+
+fn eat_letters(edit input: Scanner) -> Str {
+  from input
+  spec count = letter_count((old input).rest)
+  claim has_moved(old input, input, count) and result == (old input).rest.bytes[..count]
+
+  input.eat_while(letters)
 }
 
 fn is_gap(line: Str, at: Int) -> Bool {

@@ -153,6 +153,15 @@ pub spec fn is_digits(text: [u8]) -> Bool {
 // Whether a number can end before this text.
 spec fn ends_number(rest: [u8]) -> Bool { rest.get(0) is not some('0'..='9' | '.') }
 
+pub proof fn whole_is_one_number(whole: [u8], rest: [u8]) {
+  require is_digits(whole), rest.get(0) is none | some('"' | '\'')
+  claim amount_at(whole + rest)
+    == Amount { value: Fraction { top: value_of_digits(whole, 10) }, size: whole.size }
+
+  digits_end(whole, rest)
+  prove (whole + rest)[whole.size..] == rest and blank_count(rest) == 0 and digit_count(rest) == 0
+}
+
 pub proof fn fraction_is_one_number(top: [u8], bottom: [u8], rest: [u8]) {
   require is_digits(top), is_digits(bottom), value_of_digits(bottom, 10) > 0, ends_number(rest)
   claim is_fraction_at(top + "/" + bottom + rest)

@@ -1,0 +1,134 @@
+// How a line splits into words, for claims to hold the lexer to. Like spelling.stet, this shares no
+// code with what it describes, and never runs.
+import ./exact { Fraction }
+import ./roof { Function }
+import ./spelling {
+  Literal, blank_count, is_digits, is_number_at, literal_at, fraction_is_one_number,
+  mixed_number_is_one_number, whole_is_one_number,
+}
+import ./value { Kind, Operator }
+
+pub spec type Meaning =
+  | literal(Literal)
+  | operator(Operator)
+  | minus_sign
+  | open(Function?)
+  | comma
+  | close
+
+pub spec data Word { meaning: Meaning, start: Int, end: Int }
+
+spec fn is_blank_at(line: [u8], at: Int) -> Bool { line.get(at) is none | some(' ' | '\t') }
+
+pub spec fn letter_count(text: [u8]) -> Int {
+  claim 0 <= result <= text.size
+
+  text.find_where(c => c is not 'a'..='z' | 'A'..='Z') else text.size
+}
+
+spec fn sign_at(line: [u8], at: Int, follows_value: Bool) -> Meaning? {
+  is_spaced = is_blank_at(line, at - 1) and is_blank_at(line, at + 1)
+  match line.get(at) {
+    some('(') => :open(none)
+    some(',') => :comma
+    some(')') => :close
+    some('+') => :operator(:add)
+    some('*') => :operator(:multiply)
+    some('-') if is_spaced => :operator(:subtract)
+    some('/') if is_spaced => :operator(:divide)
+    some('-') if not follows_value => :minus_sign
+    else => none
+  }
+}
+
+// Returns none for what has to be refused.
+pub spec fn word_at(line: [u8], start: Int, follows_value: Bool) -> Word? {
+  claim if result is some(word) { word.start == start and start < word.end <= line.size }
+
+  if start < 0 or start >= line.size { return none }
+  text = line[start..]
+  if is_number_at(text) {
+    literal = try literal_at(text)
+    return Word { meaning: :literal(literal), start, end: start + literal.size }
+  }
+
+  name = text[..letter_count(text)]
+  if name.size == 0 {
+    return Word { meaning: try sign_at(line, start, follows_value), start, end: start + 1 }
+  }
+
+  if name != "rise" and name != "slope" { return none }
+  parenthesis = name.size + blank_count(text[name.size..])
+  if text.get(parenthesis) != '(' { return none }
+  function: Function = if name == "rise" { :rise } else { :slope }
+  Word { meaning: :open(function), start, end: start + parenthesis + 1 }
+}
+
+// The words from `at` to the end of the line or a comment, or none if any has to be refused.
+pub spec fn words_from(line: [u8], at: Int, follows_value: Bool) -> [Word]? {
+  decreases line.size - at
+
+  if at < 0 or at > line.size { return none }
+  start = at + blank_count(line[at..])
+  if line.get(start) is none | some('#') { return [] }
+  word = try word_at(line, start, follows_value)
+  [word] + try words_from(line, word.end, word.meaning is :literal(_) | :close)
+}
+
+pub spec fn words_of(line: [u8]) -> [Word]? { words_from(line, 0, false) }
+
+// The first rule in so many words: whatever its digits are, a line like 3-1/2" is accepted as one
+// length, of three and a half inches.
+pub proof fn hyphen_is_not_subtraction(whole: [u8], top: [u8], bottom: [u8]) {
+  spec line = whole + "-" + top + "/" + bottom + "\""
+  spec parts = value_of_digits(bottom, 10)
+  spec count = value_of_digits(whole, 10) * parts + value_of_digits(top, 10)
+
+  require is_digits(whole), is_digits(top), is_digits(bottom), value_of_digits(top, 10) < parts
+
+  claim words_of(line) is some([word])
+    and is_literal(word, :length, Fraction { top: count, bottom: parts })
+
+  mixed_number_is_one_number(whole, '-', top, bottom, "\"")
+  prove line[line.size - 1..] == "\""
+  prove word_at(line, 0, false) is some(word) and word.end == line.size
+  prove words_from(line, line.size, true) == some([])
+}
+
+// And a line like 12" / 3/4 is accepted as one division, by three quarters.
+pub proof fn bar_is_not_division(inches: [u8], top: [u8], bottom: [u8]) {
+  spec line = inches + "\" / " + top + "/" + bottom
+  spec divisor = Fraction { top: value_of_digits(top, 10), bottom: value_of_digits(bottom, 10) }
+
+  require is_digits(inches), is_digits(top), is_digits(bottom), divisor.bottom > 0
+
+  claim words_of(line) is some([left, sign, right])
+    and is_literal(left, :length, Fraction { top: value_of_digits(inches, 10) })
+    and sign.meaning == :operator(:divide)
+    and is_literal(right, :number, divisor)
+
+  at = inches.size
+  rest = "\" / " + top + "/" + bottom
+  prove line == inches + rest and line[at..] == rest and line[at + 4..] == top + "/" + bottom + []
+  whole_is_one_number(inches, rest)
+  fraction_is_one_number(top, bottom, [])
+  prove words_from(line, line.size, true) == some([])
+  prove words_from(line, at + 3, false) is some([word]) and is_literal(word, :number, divisor) by {
+    prove blank_count(line[at + 3..]) == 1
+    prove word_at(line, at + 4, false) is some(last) and last.end == line.size
+  }
+
+  prove words_from(line, at + 1, true) is some([slash, word])
+      and slash.meaning == :operator(:divide)
+      and is_literal(word, :number, divisor) by {
+    prove blank_count(line[at + 1..]) == 1
+    prove word_at(line, at + 2, true)
+      == Word { meaning: :operator(:divide), start: at + 2, end: at + 3 }
+  }
+
+  prove word_at(line, 0, false) is some(word) and word.end == at + 1
+}
+
+spec fn is_literal(word: Word, kind: Kind, value: Fraction) -> Bool {
+  word.meaning is :literal(literal) and literal.kind == kind and literal.value == value
+}
