@@ -1,6 +1,6 @@
 // Works out one line, from its text to its printed answer.
 import ./lexer
-import ./notation
+import ./notation { spells_length }
 import ./parser { Action, Step }
 import ./problem { Problem }
 import ./ratio { Parts }
@@ -51,6 +51,11 @@ fn pop(edit stack: List<Value>) -> Value {
 }
 
 fn answer_text(value: Value, per_inch: Parts) -> Text {
+  // What's printed is the rounded length, and reads back as that.
+  claim if value.kind == :length {
+    spells_length(result, value.amount.round(per_inch).value(), per_inch)
+  }
+
   match value.kind {
     :length => notation.length_text(value.amount.round(per_inch), per_inch)
     :number => notation.number_text(value.amount)

@@ -1,7 +1,14 @@
 // Writes numbers and lengths the way that a carpenter does.
+part proofs/notation
+
 import big { Integer, Nat }
+import ./exact { Fraction, equal_below_one, equal_sum, equal_through }
 import ./ratio { Parts, Ratio }
 import ./real { Real }
+import ./spelling {
+  amount_at, blank_count, digit_count, fraction_is_one_number, inches_at, is_digits, literal_at,
+  mixed_number_is_one_number, whole_is_one_number,
+}
 
 pub const inches_per_foot = 12
 
@@ -27,11 +34,29 @@ fn read_tape(marks: Integer, per_inch: Parts) -> Reading {
   }
 }
 
+// Whether all of the text is one length of this many inches, by the rules that input is read by.
+spec fn is_length(text: [u8], inches: Fraction) -> Bool {
+  literal_at(text) is some(literal)
+    and literal.kind == :length
+    and literal.size == text.size
+    and literal.value.equals(inches)
+}
+
+// The same, with a minus sign first if the length is below zero.
+pub spec fn spells_length(text: [u8], marks: Int, per_inch: Int) -> Bool {
+  size = Fraction { top: marks.abs(), bottom: per_inch }
+  if marks < 0 { text.get(0) == '-' and is_length(text[1..], size) } else { is_length(text, size) }
+}
+
 // Writes a length of `marks / per_inch` inches, such as 8' 3-1/2".
 pub fn length_text(marks: Integer, per_inch: Parts) -> Text {
+  claim spells_length(result, marks.value(), per_inch)
+
   reading = read_tape(marks, per_inch)
+  spec whole_reading = reading
   sign = if reading.is_negative { "-" } else { "" }
   fraction = Ratio(reading.marks.to_integer(), Integer.from_int(per_inch))
+  proof whole_reading.reads_back(fraction, marks.value().abs(), per_inch)
   if reading.feet.is_zero() { return "{sign}{mixed_text(reading.inches, fraction)}\"" }
 
   // After feet, a 0 stands in for missing inches, so that 8' 1/2" isn't misread as 8-1/2'.
@@ -57,6 +82,10 @@ fn ratio_text(number: Ratio) -> Text {
 }
 
 fn mixed_text(whole: Nat, fraction: Ratio) -> Text {
+  claim if fraction.top() >= 0 {
+    result == mixed_bytes(whole.value(), fraction.value(), false)
+  }
+
   if fraction.is_zero() { return "{whole}" }
   fraction_text = "{fraction.numerator}/{fraction.denominator}"
   if whole.is_zero() { fraction_text } else { "{whole}-{fraction_text}" }
