@@ -3,7 +3,8 @@ import ./lexer
 import ./notation { spells_length }
 import ./parser { Action, Step }
 import ./problem { Problem }
-import ./ratio { Parts }
+import ./ratio { Parts, Ratio }
+import ./real { Real }
 import ./value { Refusal, Value, pitch_run }
 
 // Returns none for a line that's blank or only a comment. A length is rounded to 1/per_inch.
@@ -15,6 +16,10 @@ pub fn answer(line: Str, per_inch: Parts) -> Text? {
 }
 
 fn evaluate(steps: [Step]) -> Value {
+  // Rounding is left for answer_text.
+  claim Ratio.round never called
+  claim Real.round never called
+
   var stack = List<Value>()
   for step in steps {
     value = perform(step.action, edit stack) catch Refusal(refusal) {

@@ -76,6 +76,10 @@ pub fn Operator.apply(self, left: Value, right: Value) -> Value {
 
 pub fn Value.negate(self) -> Value {
   claim fails == (@kind == :pitch)
+  claim if succeeds { result.kind == @kind }
+  claim if succeeds and @amount is :rational(ratio) {
+    result.amount is :rational(negated) and negated.is_exactly(-ratio.top(), ratio.bottom())
+  }
 
   if @kind == :pitch { fail Refusal.negative_pitch }
   Value { kind: @kind, amount: @amount.neg() }
