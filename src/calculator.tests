@@ -86,6 +86,27 @@ test "a malformed call is refused" {
   expect outcome("8ft").starts_with("[ft] unknown word")
 }
 
+test "an error points to the same spot later in a line" {
+  line = each(
+    "6:10",
+    "rise 6:12",
+    "8ft",
+    `8'-3"`,
+    "8' 3",
+    `8.5' 3"`,
+    "3-5/4",
+    "1/0",
+    "1/2.5",
+    "3-1",
+    "8'/2",
+    "3½",
+    "rise(6:12 * 2, 1')",
+    "rise(2 * 3, 1')",
+  )
+  expect outcome(line).starts_with("[")
+  expect outcome("8’ + {line}") == outcome(line)
+}
+
 test "a pitch and a run give the sloping length" {
   expect outcome("slope(6:12, 10')") == `11' 2-3/16"`
   expect outcome("slope(12:12, 1')", per_inch: 64) == `1' 4-31/32"`

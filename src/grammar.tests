@@ -148,8 +148,8 @@ fn try_every_line(pieces: [Piece], most: Size) {
   for next in try_each_next(pieces) { try_every_line(pieces + [next], most) }
 }
 
-test "every line of up to six pieces is answered, or refused at the right spot" {
-  try_every_line([], 6)
+test "every line of up to seven pieces is answered, or refused at the right spot" {
+  try_every_line([], 7)
 }
 
 type Choices = List<u8> where it.size <= 24

@@ -22,13 +22,15 @@ test "the user picks the fraction" with scenarios {
     expect run_command("", input: "8' / 7").stdout == "1' 1-11/16\"\n"
     expect run_command("--round-to 1/32", input: "8' / 7").stdout == "1' 1-23/32\"\n"
     expect run_command("-r 1/8", input: "8' / 7").stdout == "1' 1-3/4\"\n"
+    expect run_command("-r 1/7000", input: "8' / 7").stdout == "1' 1-5/7\"\n"
+    expect run_command("-r 1/9223372036854775807", input: "8' / 7").stdout == "1' 1-5/7\"\n"
     expect run_command("-r 1", input: "8' / 7").stdout == "1' 2\"\n"
   })
 }
 
 test "any other precision is refused" with scenarios {
   with_tool(() => {
-    for precision in ["16", "1/0", "3/8", "1/-2", "1/", "1/99999999999999999999"] {
+    for precision in ["2", "16", "1/0", "3/8", "1/-2", "1/", "1/99999999999999999999"] {
       result = run_command("cuts -r {precision}")
       expect result.exit_code == 2 and result.stdout == ""
       expect result.stderr.contains("must be a fraction such as 1/8")

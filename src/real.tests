@@ -37,3 +37,28 @@ test "a root rounds as whole-number arithmetic says" (square: u32, parts: u8) {
   expect root(square).round(per_unit).to_int() == expected
   expect root(square).neg().round(per_unit).to_int() == -expected
 }
+
+type Small = Int where -3 <= it <= 3
+
+// A sum of multiples of 1, √2, √3 and √6. Products of these overlap, and often cancel.
+fn sum_of(counts: [Small; 4]) -> Real {
+  var total = exactly(0)
+  for at, square in [1, 2, 3, 6] { total = total.add(root(square).mul(exactly(counts[at]))) }
+  total
+}
+
+fn is_same(a: Real, b: Real) -> Bool { a.add(b.neg()).is_zero() }
+
+test "quotients of sums follow the rules for fractions" (sums: [[Small; 4]; 3]) {
+  (a, b, c) = (sum_of(sums[0]), sum_of(sums[1]), sum_of(sums[2]))
+  if b.is_zero() or c.is_zero() { return }
+  expect is_same(a.div(b).add(c.div(b)), a.add(c).div(b))
+  expect is_same(a.div(b).add(a.div(c)), a.mul(b.add(c)).div(b.mul(c)))
+  expect is_same(a.div(b).mul(b.div(c)), a.div(c))
+  expect is_same(a.div(b).div(c.div(b)), a.div(c))
+
+  // Rounding would never end on a tie that wasn't seen to be a fraction.
+  expect b.div(c).mul(c.div(b)) == exactly(1)
+  expect b.div(c).div(b.div(c)) == exactly(1)
+  expect b.div(c).add(c.add(b.neg()).div(c)) == exactly(1)
+}

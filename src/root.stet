@@ -42,11 +42,25 @@ pub fn Root.div(self, divisor: Root) -> Root {
 // Returns the number as a fraction, or none if it's irrational.
 pub fn Root.to_ratio(self) -> Ratio? {
   claim if result is some(ratio) { ratio.value().signed_square().equals(@square()) }
+  claim if result is none {
+    every whole: Nat {
+      whole.value() * whole.value() != @signed_square.top().abs() * @signed_square.bottom()
+    }
+  }
 
   // √(a/b) is √(ab)/b.
   square = @signed_square.numerator.magnitude.mul(@signed_square.denominator.magnitude)
   root = floor_sqrt(square)
-  if root.mul(root) != square { return none }
+  proof root.mul(root).equals_by_value(square)
+  if root.mul(root) != square {
+    prove every whole: Nat { whole.value() * whole.value() != square.value() } by {
+      squares_keep_order(whole.value(), root.value())
+      squares_keep_order(root.value() + 1, whole.value())
+    }
+
+    return none
+  }
+
   top = root.to_integer().mul_int(@signed_square.sign())
   ratio = Ratio(top, @signed_square.denominator)
   spec unreduced = Fraction { top: top.value(), bottom: @signed_square.bottom() }

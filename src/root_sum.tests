@@ -41,3 +41,8 @@ test "the sign agrees with floating point" (squares: List<i8>) {
   expected = if estimate.abs() < 1e-11 { 0 } else if estimate < 0.0 { -1 } else { 1 }
   expect sum(squares.map(square => Int(square))).sign() == expected
 }
+
+test "a root is combined with its like however many others there are" {
+  squares = List.filled_by(60, at => at + 1)
+  expect sum(squares + squares + squares.reversed().map(square => -4 * square)).is_zero()
+}
