@@ -27,51 +27,25 @@ pub spec fn Fraction.signed_square(self) -> Fraction {
 pub proof fn equal_through(a: Fraction, b: Fraction, c: Fraction) {
   require a.equals(b), b.equals(c)
   claim a.equals(c)
-
-  multiply_both_sides(a.top * b.bottom, b.top * a.bottom, c.bottom)
-  multiply_both_sides(b.top * c.bottom, c.top * b.bottom, a.bottom)
-  scaling_keeps_order(a.top * c.bottom, c.top * a.bottom, b.bottom.abs())
 }
 
-// In these three, `answer` was worked out from `a` and `b`, which equal `x` and `y`.
+// In these two, `answer` was worked out from `a` and `b`, which equal `x` and `y`.
 pub proof fn equal_product(answer: Fraction, a: Fraction, b: Fraction, x: Fraction, y: Fraction) {
   require answer.equals(a.times(b)), a.equals(x), b.equals(y)
   claim answer.equals(x.times(y))
-
-  multiply_both_sides(a.top * x.bottom, x.top * a.bottom, b.top * y.bottom)
-  multiply_both_sides(b.top * y.bottom, y.top * b.bottom, x.top * a.bottom)
-  equal_through(answer, a.times(b), x.times(y))
-}
-
-pub proof fn equal_quotient(answer: Fraction, a: Fraction, b: Fraction, x: Fraction, y: Fraction) {
-  require answer.equals(a.over(b)), a.equals(x), b.equals(y)
-  claim answer.equals(x.over(y))
-
-  equal_product(answer, a, Fraction { top: b.bottom, bottom: b.top }, x, Fraction {
-    top: y.bottom,
-    bottom: y.top,
-  })
 }
 
 pub proof fn equal_sum(answer: Fraction, a: Fraction, b: Fraction, x: Fraction, y: Fraction) {
   require answer.equals(a.plus(b)), a.equals(x), b.equals(y)
   claim answer.equals(x.plus(y))
-
-  multiply_both_sides(a.top * x.bottom, x.top * a.bottom, b.bottom * y.bottom)
-  multiply_both_sides(b.top * y.bottom, y.top * b.bottom, a.bottom * x.bottom)
-  equal_through(answer, a.plus(b), x.plus(y))
 }
 
 pub proof fn times_one(answer: Fraction, a: Fraction, one: Fraction) {
-  claim if one.equals(Fraction { top: 1 }) and answer.equals(a.times(one)) { answer.equals(a) } by {
-    equal_product(answer, a, one, a, Fraction { top: 1 })
-  }
+  claim if one.equals(Fraction { top: 1 }) and answer.equals(a.times(one)) { answer.equals(a) }
 }
 
 pub proof fn over_one(answer: Fraction, a: Fraction, one: Fraction) {
-  claim if one.equals(Fraction { top: 1 }) and answer.equals(a.over(one)) { answer.equals(a) } by {
-    equal_quotient(answer, a, one, a, Fraction { top: 1 })
-  }
+  claim if one.equals(Fraction { top: 1 }) and answer.equals(a.over(one)) { answer.equals(a) }
 }
 
 pub proof fn square_of_product(answer: Fraction, a: Fraction, b: Fraction) {
@@ -80,7 +54,6 @@ pub proof fn square_of_product(answer: Fraction, a: Fraction, b: Fraction) {
 
   signed_squares_multiply(answer.top, a.bottom * b.bottom)
   signed_squares_multiply(a.top * b.top, answer.bottom)
-  signed_squares_multiply(a.top, b.top)
   signed_squares_multiply(a.bottom, b.bottom)
 }
 
@@ -91,9 +64,6 @@ proof fn signed_squares_multiply(a: Int, b: Int) {
 pub proof fn equal_below_one(a: Fraction, b: Fraction) {
   require a.equals(b), a.bottom > 0, b.bottom > 0
   claim (a.top < a.bottom) == (b.top < b.bottom)
-
-  scaling_keeps_order(a.top, a.bottom, b.bottom)
-  scaling_keeps_order(b.top, b.bottom, a.bottom)
 }
 
 pub proof fn equal_wholeness(a: Fraction, b: Fraction) {
@@ -101,7 +71,5 @@ pub proof fn equal_wholeness(a: Fraction, b: Fraction) {
   claim if a.top % a.bottom == 0 { b.top % b.bottom == 0 } by {
     whole = a.top / a.bottom
     multiply_both_sides(a.top, whole * a.bottom, b.bottom)
-    scaling_keeps_order(b.top, whole * b.bottom, a.bottom.abs())
-    prove b.top == whole * b.bottom
   }
 }

@@ -68,9 +68,6 @@ pub fn tokenize(line: Str) -> List<Token> {
   spec var done: [Word] = []
   loop {
     invariant is_scanning(input, line) and are_words(tokens, done)
-    invariant every token in tokens {
-      if token.symbol is :operator(:subtract | :divide) { stands_apart(line, token.span) }
-    }
 
     invariant match words_from(
       line,

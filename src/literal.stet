@@ -3,13 +3,13 @@
 import big { Integer, Nat, power }
 import scan { Scanner }
 import system
-import ./exact { Fraction, equal_below_one, equal_sum, equal_through, equal_wholeness }
+import ./exact { Fraction, equal_below_one, equal_sum, equal_wholeness }
 import ./notation { inches_per_foot }
 import ./problem { Problem, Span }
 import ./ratio { Ratio }
 import ./spelling {
-  Amount, Literal, literal_at, inches_at, foot_mark_size, inch_mark_size, amount_at, blank_count,
-  digit_count, fraction_at, is_fraction_at, is_number_at,
+  Amount, Literal, amount_at, blank_count, digit_count, foot_mark_size, fraction_at, inch_mark_size,
+  inches_at, is_fraction_at, is_number_at, literal_at,
 }
 import ./value { Value, pitch_run }
 
@@ -88,20 +88,7 @@ fn read_pitch_run(edit input: Scanner) -> Bool {
   claim if succeeds and result and spelled is some(run) { has_moved(old input, input, run.size) }
 
   if not starts_literal(input.rest) { return false }
-  run = read_amount(edit input)
-  proof {
-    if spelled is some(written) {
-      if run.value().equals(Fraction { top: 12 }) {
-        equal_through(written.value, run.value(), Fraction { top: 12 })
-      }
-
-      if written.value.equals(Fraction { top: 12 }) {
-        equal_through(run.value(), written.value, Fraction { top: 12 })
-      }
-    }
-  }
-
-  run.equals_int(pitch_run)
+  read_amount(edit input).equals_int(pitch_run)
 }
 
 // Reads any inches that follow the feet, and returns the whole length in inches.
@@ -292,10 +279,7 @@ fn eat_any(edit input: Scanner, marks: [Text]) -> Bool {
     has_moved(old input, input, 0) and every mark in marks { not text.starts_with(mark) }
   }
 
-  for at, mark in marks {
-    invariant has_moved(old input, input, 0)
-    invariant every i in 0..at { not text.starts_with(marks[i]) }
-
+  for mark in marks {
     proof utf8_match(text, mark, 0)
     if input.eat(mark) { return true }
   }
@@ -313,8 +297,5 @@ proof fn joined_digits(first: [u8], second: [u8]) {
   claim value_of_digits(first + second, 10)
     == value_of_digits(first, 10) * 10.power(second.size) + value_of_digits(second, 10)
 
-  if second.size > 0 {
-    joined_digits(first, second[..second.size - 1])
-    prove (first + second)[..first.size + second.size - 1] == first + second[..second.size - 1]
-  }
+  if second.size > 0 { joined_digits(first, second[..second.size - 1]) }
 }

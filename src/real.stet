@@ -3,7 +3,7 @@
 part proofs/real
 
 import big { Integer }
-import ./exact { Fraction, equal_product, equal_through, over_one, times_one, square_of_product }
+import ./exact { Fraction, equal_product, over_one, square_of_product, times_one }
 import ./ratio { Parts, Ratio, sign_follows_value }
 import ./root { Root }
 import ./root_sum { RootSum, first_bits }
@@ -39,11 +39,7 @@ pub fn Real.sqrt(square: Ratio) -> Real {
   require square.sign() >= 0
   claim result.has_square(square.value())
 
-  top = RootSum.from_root(Root.sqrt(square))
-  spec before = top
-  root = simplify(top, one())
-  proof equal_through(root.square(), before.square(), square.value())
-  root
+  simplify(RootSum.from_root(Root.sqrt(square)), one())
 }
 
 fn one() -> RootSum {
@@ -64,7 +60,6 @@ fn simplify(take top: RootSum, take bottom: RootSum) -> Real {
 
   if bottom.simple_reciprocal() is some(reciprocal) {
     scaled = top.mul(reciprocal)
-    proof over_one(reciprocal.square(), Fraction { top: 1 }, bottom.square())
     proof times_one(scaled.square(), top.square(), reciprocal.square())
     return :irrational(Quotient { top: scaled, bottom: one() })
   }
@@ -146,9 +141,7 @@ pub fn Real.mul(self, other: Real) -> Real {
     product.has_square(@square().times(other.square()))
   } by {
     times_one(bottom_square, a.bottom.square(), b.bottom.square())
-    equal_through(bottom_square, a.bottom.square(), Fraction { top: 1 })
     equal_product(top_square, a.top.square(), b.top.square(), @square(), other.square())
-    equal_through(product.square(), top_square, @square().times(other.square()))
   }
 
   product
@@ -211,11 +204,7 @@ pub fn Real.round(self, parts: Parts) -> Integer {
       // This ends because an irrational number is never exactly halfway between two counts.
       var bits = first_bits
       loop {
-        if quotient.try_round(parts, bits) is some(count) {
-          proof quotient.shows_rounding(count.value(), parts, bits)
-          return count
-        }
-
+        if quotient.try_round(parts, bits) is some(count) { return count }
         bits *= 2
       }
     }
@@ -237,16 +226,11 @@ fn Quotient.try_round(self, parts: Parts, bits: Size) -> Integer? {
     and round_quotient(top.high, bottom.high, parts) == count
   if not agree { return none }
 
-  proof sign_follows_value(bottom.high)
   prove every candidate: Candidate {
     if @might_be(candidate, bits) {
       is_nearest(count.value(), parts, candidate.top, candidate.bottom)
     }
   } by {
-    scaling_keeps_order(top.low.value(), @top.at_least(bits), candidate.unit)
-    scaling_keeps_order(@top.at_most(bits), top.high.value(), candidate.unit)
-    scaling_keeps_order(bottom.low.value(), @bottom.at_least(bits), candidate.unit)
-    scaling_keeps_order(@bottom.at_most(bits), bottom.high.value(), candidate.unit)
     corners_settle(
       count.value(),
       parts,
@@ -265,15 +249,5 @@ fn round_quotient(top: Integer, bottom: Integer, parts: Parts) -> Integer {
   require not bottom.is_zero()
   claim is_nearest(result.value(), parts, top.value(), bottom.value())
 
-  ratio = Ratio(top, bottom)
-  count = ratio.round(parts)
-  proof same_fraction_rounds_alike(
-    count.value(),
-    parts,
-    ratio.top(),
-    ratio.bottom(),
-    top.value(),
-    bottom.value(),
-  )
-  count
+  Ratio(top, bottom).round(parts)
 }

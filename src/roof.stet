@@ -100,7 +100,6 @@ proof fn Function.scales_with_run(
 
   unit = @square(pitch, Fraction { top: 1 })
   equal_product(side, run, per_inch, run, unit)
-  equal_through(side, run.times(unit), @square(pitch, run))
 }
 
 pub fn Function.usage(self) -> Text { "{@name} takes a pitch and a run, as in {@name}(6:12, 10')" }

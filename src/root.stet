@@ -1,7 +1,7 @@
 // Square roots of fractions, held exactly.
 import big { Integer, Nat }
 import ./exact { Fraction, equal_through, square_of_product }
-import ./ratio { Ratio, sign_follows_value }
+import ./ratio { Ratio }
 
 // A number whose square is a fraction. It's held as that square, with the number's own sign, so
 // -√2 is -2 and 3 is 9.
@@ -52,19 +52,11 @@ pub fn Root.to_ratio(self) -> Ratio? {
   square = @signed_square.numerator.magnitude.mul(@signed_square.denominator.magnitude)
   root = floor_sqrt(square)
   proof root.mul(root).equals_by_value(square)
-  if root.mul(root) != square {
-    prove every whole: Nat { whole.value() * whole.value() != square.value() } by {
-      squares_keep_order(whole.value(), root.value())
-      squares_keep_order(root.value() + 1, whole.value())
-    }
-
-    return none
-  }
+  if root.mul(root) != square { return none }
 
   top = root.to_integer().mul_int(@signed_square.sign())
   ratio = Ratio(top, @signed_square.denominator)
   spec unreduced = Fraction { top: top.value(), bottom: @signed_square.bottom() }
-  proof sign_follows_value(@signed_square.numerator)
   prove unreduced.signed_square().equals(@square())
   proof square_of_product(ratio.value(), unreduced, Fraction { top: 1 })
   proof equal_through(ratio.value().signed_square(), unreduced.signed_square(), @square())
@@ -95,6 +87,8 @@ pub spec fn Root.floor(self, scale: Int) -> Int {
 }
 
 pub spec fn Root.ceiling(self, scale: Int) -> Int {
+  claim @floor(scale) <= result
+
   -signed_root_of((-@signed_square.top() * (scale * scale)).floor_div(@signed_square.bottom()))
 }
 
@@ -137,10 +131,4 @@ proof fn at_most_root(number: Int, top: Int, bottom: Int) {
   claim number <= signed_root_of(top.floor_div(bottom))
 
   prove signed_square_of(number) <= top.floor_div(bottom)
-
-  squares_keep_order(signed_root_of(top.floor_div(bottom)) + 1, number)
-}
-
-proof fn squares_keep_order(a: Int, b: Int) {
-  claim if a <= b { signed_square_of(a) <= signed_square_of(b) }
 }

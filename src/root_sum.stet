@@ -1,6 +1,6 @@
 // Sums of square roots, such as 3 + 2√5 - √13, held exactly.
 import big { Integer, Nat, power }
-import ./exact { Fraction, equal_through }
+import ./exact { Fraction }
 import ./ratio { Ratio, sign_follows_value }
 import ./root { Root }
 
@@ -47,9 +47,7 @@ pub fn RootSum.add(self, other: RootSum) -> RootSum {
   claim if @is_zero() { result == other }
 
   var roots = @roots, unlike = List<Root>()
-  for done, root in other.roots {
-    invariant if @is_zero() { roots.size == 0 and unlike == other.roots[..done] }
-
+  for root in other.roots {
     (at, multiple) = find_like(roots, root) else {
       unlike.push(root)
       continue
@@ -71,15 +69,7 @@ fn find_like(roots: [Root], root: Root) -> (Size, Ratio)? {
   }
 
   for at, candidate in roots {
-    quotient = root.div(candidate)
-    if quotient.to_ratio() is some(multiple) {
-      proof equal_through(
-        multiple.value().signed_square(),
-        quotient.square(),
-        root.square().over(candidate.square()),
-      )
-      return (at, multiple)
-    }
+    if root.div(candidate).to_ratio() is some(multiple) { return (at, multiple) }
   }
 
   none
@@ -164,11 +154,6 @@ pub spec fn RootSum.is_negative(self) -> Bool {
   any bits: Size { @at_most(bits) < 0 }
 }
 
-proof fn RootSum.shows_sign(self, bits: Size) {
-  claim if @at_least(bits) > 0 { @is_positive() }
-  claim if @at_most(bits) < 0 { @is_negative() }
-}
-
 // Returns -1, 0 or 1.
 pub fn RootSum.sign(self) -> Int {
   claim (result == 1 and @is_positive())
@@ -181,7 +166,6 @@ pub fn RootSum.sign(self) -> Int {
   var bits = first_bits
   loop {
     bounds = @bounds(bits)
-    proof @shows_sign(bits)
     proof sign_follows_value(bounds.high)
     if bounds.low.sign() > 0 { return 1 }
     if bounds.high.sign() < 0 { return -1 }

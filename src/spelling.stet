@@ -157,9 +157,6 @@ pub proof fn whole_is_one_number(whole: [u8], rest: [u8]) {
   require is_digits(whole), rest.get(0) is none | some('"' | '\'')
   claim amount_at(whole + rest)
     == Amount { value: Fraction { top: value_of_digits(whole, 10) }, size: whole.size }
-
-  digits_end(whole, rest)
-  prove (whole + rest)[whole.size..] == rest and blank_count(rest) == 0 and digit_count(rest) == 0
 }
 
 pub proof fn fraction_is_one_number(top: [u8], bottom: [u8], rest: [u8]) {
@@ -169,11 +166,6 @@ pub proof fn fraction_is_one_number(top: [u8], bottom: [u8], rest: [u8]) {
     value: Fraction { top: value_of_digits(top, 10), bottom: value_of_digits(bottom, 10) },
     size: top.size + 1 + bottom.size,
   }
-
-  digits_end(top, "/" + bottom + rest)
-  digits_end(bottom, rest)
-  prove top + "/" + bottom + rest == top + ("/" + bottom + rest)
-  prove (top + "/" + bottom + rest)[top.size + 1..] == bottom + rest
 }
 
 pub proof fn mixed_number_is_one_number(

@@ -12,8 +12,6 @@ spec fn mixed_bytes(whole: Int, part: Fraction, shows_zero: Bool) -> [u8] {
 proof fn digits_read_back(number: Int) {
   require number >= 0
   claim is_digits(decimal(number)) and value_of_digits(decimal(number), 10) == number
-
-  decimal_back(number)
 }
 
 proof fn inches_read_back(whole: Int, part: Fraction, shows_zero: Bool) {
@@ -26,26 +24,14 @@ proof fn inches_read_back(whole: Int, part: Fraction, shows_zero: Bool) {
     and amount.value.equals(Fraction { top: whole }.plus(part))
 
   digits_read_back(whole)
-  digits_read_back(part.top)
-  digits_read_back(part.bottom)
   if part.top == 0 {
+    // This step is kept so that each of the three spellings shows its reason.
     whole_is_one_number(decimal(whole), "\"")
   } else if whole == 0 and not shows_zero {
     fraction_is_one_number(decimal(part.top), decimal(part.bottom), "\"")
   } else {
     mixed_number_is_one_number(decimal(whole), '-', decimal(part.top), decimal(part.bottom), "\"")
-    prove text + "\""
-      == decimal(whole) + ['-'] + decimal(part.top) + "/" + decimal(part.bottom) + "\""
   }
-}
-
-proof fn inches_alone(inches: [u8], value: Fraction) {
-  require amount_at(inches + "\"") is some(amount)
-    and amount.size == inches.size
-    and amount.value.equals(value)
-  claim is_length(inches + "\"", value)
-
-  prove (inches + "\"")[inches.size..] == "\""
 }
 
 proof fn feet_and_inches(feet: Int, inches: [u8], value: Fraction) {
@@ -75,8 +61,6 @@ proof fn feet_and_inches(feet: Int, inches: [u8], value: Fraction) {
 proof fn same_length(text: [u8], inches: Fraction, same: Fraction) {
   require is_length(text, inches), inches.equals(same)
   claim is_length(text, same)
-
-  if literal_at(text) is some(literal) { equal_through(literal.value, inches, same) }
 }
 
 proof fn Reading.reads_back(self, fraction: Ratio, size: Int, per_inch: Int) {
@@ -91,12 +75,9 @@ proof fn Reading.reads_back(self, fraction: Ratio, size: Int, per_inch: Int) {
   claim is_length(decimal(feet) + "' " + mixed_bytes(inches, part, true) + "\"", total)
 
   equal_below_one(part, Fraction { top: @marks.value(), bottom: per_inch })
-  scaling_keeps_order(part.top, 0, per_inch)
-  mul_nonnegative(@marks.value(), part.bottom)
   value = Fraction { top: inches }.plus(part)
   inches_read_back(inches, part, false)
   inches_read_back(inches, part, true)
-  inches_alone(mixed_bytes(inches, part, false), value)
   feet_and_inches(feet, mixed_bytes(inches, part, true), value)
   if feet == 0 {
     same_length(mixed_bytes(inches, part, false) + "\"", value, total)

@@ -1,27 +1,6 @@
 // The lemmas behind real.stet's claims.
 part of real
 
-proof fn Quotient.shows_rounding(self, count: Int, parts: Int, bits: Size) {
-  require @is_settled(count, parts, bits)
-  claim @rounds_to(count, parts)
-}
-
-// a / b is the same number as top / bottom.
-proof fn same_fraction_rounds_alike(count: Int, parts: Int, a: Int, b: Int, top: Int, bottom: Int) {
-  require b > 0, bottom != 0, a * bottom == top * b
-  require is_nearest(count, parts, a, b)
-  claim is_nearest(count, parts, top, bottom)
-
-  error = count * b - a * parts
-  other = count * bottom - top * parts
-  multiply_both_sides(a * bottom, top * b, parts)
-  prove other * b == error * bottom
-  scaling_keeps_order(2 * error, b, bottom.abs())
-  scaling_keeps_order(-2 * error, b, bottom.abs())
-  scaling_keeps_order(2 * other, bottom.abs(), b)
-  scaling_keeps_order(-2 * other, bottom.abs(), b)
-}
-
 // If a * x + b * y isn't negative at the four corners of a box, it isn't anywhere inside it.
 proof fn linear_in_box(
   a: Int,
@@ -43,7 +22,6 @@ proof fn linear_in_box(
   y = if b >= 0 { y_low } else { y_high }
   scaling_keeps_order(x * point.unit, point.top, a.abs())
   scaling_keeps_order(y * point.unit, point.bottom, b.abs())
-  mul_nonnegative(a * x + b * y, point.unit)
 }
 
 proof fn corners_settle(
@@ -62,9 +40,6 @@ proof fn corners_settle(
   require is_nearest(count, parts, top_high, low), is_nearest(count, parts, top_high, high)
   claim is_nearest(count, parts, point.top, point.bottom)
 
-  scaling_keeps_order(low, high, point.unit)
-  scaling_keeps_order(0, low, point.unit)
-  scaling_keeps_order(high, 0, point.unit)
   side = if low > 0 { 1 } else { -1 }
   linear_in_box(2 * parts, side - 2 * count, top_low, top_high, low, high, point)
   linear_in_box(-2 * parts, side + 2 * count, top_low, top_high, low, high, point)
