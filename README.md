@@ -53,13 +53,28 @@ Square roots are held exactly, and at the end they're worked out to as many plac
 ## What's proved, and what's tested
 
 Proved, for every input:
-- When a line is split into tokens, a hyphen or a slash only becomes subtraction or division if it has a space, a tab or an end of the line on each side.
-- An operator is refused exactly when its units don't work out, it's given a pitch, or it divides by zero. `rise` and `slope` take only a pitch and a length.
-- Adding, subtracting, multiplying and dividing two fractions gives the exact result.
+
+*Reading a line*
+- A line is split into numbers, lengths, pitches and signs by the spelling rules above, which src/spelling.stet and src/spacing.stet set out for the prover. It's refused at that stage exactly when it breaks them, and nothing but blanks and a comment is skipped.
+- Each number, length and pitch is read at its exact value. Whatever their digits, `3-1/2"` is accepted as one length of three and a half inches, and `12" / 3/4` as one division by three quarters.
+- A hyphen or a slash only becomes subtraction or division if it has a space, a tab or an end of the line on each side.
+
+*Working it out*
+- An operator is refused exactly when its units don't work out, it's given a pitch, or it divides by zero. Seeing that roots have cancelled to zero is only tested. `rise` and `slope` take only a pitch and a length that isn't negative.
+- Adding, subtracting, multiplying, dividing and negating fractions gives the exact result.
+- A rise is exactly its run times its pitch over 12. A slope isn't negative, and its square is exactly the sum of the squares of the run and the rise. Both are proved for a run that's a fraction or a single root, such as another slope. A run that's a sum of roots, or is divided by one, is only tested.
+- Nothing calls the rounding functions while a line is being worked out.
+
+*Giving the answer*
 - A fraction rounds to the nearest mark, and a tie goes away from zero.
-- A rounded length is split into feet, inches under 12 and marks under an inch that add up to it.
-- The bounds that are worked out for a single square root enclose it.
+- A value with roots in it rounds to the nearest mark too, and its sign is right. The prover has no irrational numbers, so what it shows is that the bounds on each sum of roots enclose that sum, and that the mark is nearest to every quotient of fractions within those bounds.
+- A printed length, after any minus sign, reads back by the same spelling rules as one length of exactly the rounded size. It has the minus sign just when it's below zero.
+- If `--round-to 1/N` is accepted, it's read as N marks to the inch.
 
-Those proofs rest on two things that are checked on every call: that reducing a fraction leaves no remainder, and that a whole-number square root is right.
+The proofs are about calls that return, so they don't show that the program never panics, or that narrowing the bounds on a root comes to an end. They rest on two things that are checked on every call: that reducing a fraction leaves no remainder, and that a whole-number square root is right.
 
-Only tested: reading the value of a number or a length, precedence, where errors point, the formulas for rise and slope, arithmetic, signs, zeros and rounding once there's a square root in a value, and the printed text. The tests include generated expressions, whose answers are compared with a separate model's and then typed back in.
+Only tested:
+- **Arithmetic on values with roots,** apart from multiplying single roots, and noticing when roots cancel to a fraction. Generated expressions are compared with a separate model that works to 200 decimal places. They branch on both sides of an operator, have decimals, divide by lengths and by sums of roots, and are steered onto a tie, or to within as little as 1e-80 of one.
+- **Precedence, parentheses, which tokens may follow which, and where an error points.** Every line of up to seven pieces, from a set of thirteen, is compared with a separate parser as far as its first misplaced piece, and so are longer generated ones. Where a spelling error points is tested by examples.
+- **How a plain number or a pitch prints,** and that printed fractions are in lowest terms.
+- **The command itself:** its files, options and exit codes.
