@@ -16,7 +16,8 @@
 - Curly quotes and primes (’ ” ′ ″) count as foot and inch marks. Words such as `ft` and characters such as ½ are refused.
 - Inches after feet need their mark, and the feet have to be whole. They may come to 12 or more, so `8' 14"` is 9' 2".
 - The fraction in a mixed number has to be less than 1. A fraction by itself needn't be.
-- A pitch's run has to be 12. Neither a pitch nor a run can be negative, but either can be zero.
+- A hyphen with a space or an end of the line on each side is never a minus sign, so `- 3` and `2 * - 3` are refused, though `(- 3)` is -3.
+- A pitch's run has to come to 12, as in `6:12` or `6:12.0`. Neither a pitch nor a run can be negative, but either can be zero.
 - A plain number prints exactly, as a mixed number, whatever fraction was picked. A pitch by itself prints as a pitch.
 - A length under a foot prints with no feet. A longer one always shows its whole inches, as in `8' 0"` and `8' 0-1/2"`. One that rounds to zero has no minus sign.
 - Answers go to standard output and errors to standard error. Only one error is reported for a line, and a blank line or a comment prints nothing.
