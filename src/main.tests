@@ -61,6 +61,16 @@ test "a file from Windows is read, and bytes that aren't UTF-8 only matter outsi
   })
 }
 
+test "a file whose lines end in a bare CR is refused, and not taken for one comment"
+    with scenarios {
+  with_tool(() => {
+    write_file("mac", cuts.replace("\n", "\r"))
+    result = run_command("mac")
+    expect result.exit_code == 1 and result.stdout == ""
+    expect result.stderr.starts_with("mac:1:9: ")
+  })
+}
+
 test "a missing file exits with 2" with scenarios {
   with_tool(() => {
     expect run_command("x")
