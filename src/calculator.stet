@@ -7,8 +7,16 @@ import ./ratio { Parts, Ratio }
 import ./real { Real }
 import ./value { Refusal, Value, pitch_run }
 
+// Whether a reader could see more than one line in the text. These are Unicode's mandatory breaks.
+spec fn spans_lines(text: Str) -> Bool {
+  any c in text.chars { c is '\n'..='\r' | '\u{85}' | '\u{2028}' | '\u{2029}' }
+}
+
 // Returns none for a line that's blank or only a comment. A length is rounded to 1/per_inch.
 pub fn answer(line: Str, per_inch: Parts) -> Text? {
+  // One answer never stands for several lines, so no calculation goes missing without an error.
+  claim if spans_lines(line) { fails }
+
   tokens = lexer.tokenize(line)
   if tokens.is_empty() { return none }
 
