@@ -11,6 +11,7 @@
 3. My fractions stay exact. Nothing is rounded until the answer is printed.
 4. The length that I'm given is the mark nearest to the true answer, at the fraction that I picked, even when square roots went into it.
 5. The feet, inches and fraction that are printed add up to that length, and I can type them back in.
+6. Each calculation that I wrote gets an answer or is shown in an error. None goes missing silently.
 
 ## Other rules
 - Curly quotes and primes (’ ” ′ ″) count as foot and inch marks. Words such as `ft` and characters such as ½ are refused.
@@ -21,4 +22,5 @@
 - A plain number prints exactly, as a mixed number, whatever fraction was picked. A pitch by itself prints as a pitch.
 - A length under a foot prints with no feet. A longer one always shows its whole inches, as in `8' 0"` and `8' 0-1/2"`. One that rounds to zero has no minus sign.
 - Answers go to standard output and errors to standard error. Only one error is reported for a line, and a blank line or a comment prints nothing.
+- A bare CR, a vertical tab, a form feed, U+0085, U+2028 or U+2029 is refused as a stray line break, even in a comment, and ahead of any other error on its line.
 - A FILE of `-` is standard input.

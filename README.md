@@ -55,6 +55,7 @@ Square roots are held exactly, and at the end they're worked out to as many plac
 Proved, for every input:
 
 *Reading a line*
+- A comment can't hide the next line. Lines end with LF or CR LF, and one that holds any other line break gets an error.
 - A line is split into numbers, lengths, pitches and signs by the spelling rules above, which src/spelling.stet and src/spacing.stet set out for the prover. It's refused at that stage exactly when it breaks them, and nothing but blanks and a comment is skipped.
 - Each number, length and pitch is read at its exact value. Whatever their digits, `3-1/2"` is accepted as one length of three and a half inches, and `12" / 3/4` as one division by three quarters.
 - A hyphen or a slash only becomes subtraction or division if it has a space, a tab or an end of the line on each side.

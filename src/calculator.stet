@@ -2,10 +2,12 @@
 import ./lexer
 import ./notation { spells_length }
 import ./parser { Action, Step }
-import ./problem { Problem }
+import ./problem { Problem, Span }
 import ./ratio { Parts, Ratio }
 import ./real { Real }
 import ./value { Refusal, Value, pitch_run }
+
+const stray_line_break = "unexpected line break: a line has to end with LF or CR LF"
 
 // Whether a reader could see more than one line in the text. These are Unicode's mandatory breaks.
 spec fn spans_lines(text: Str) -> Bool {
@@ -17,10 +19,30 @@ pub fn answer(line: Str, per_inch: Parts) -> Text? {
   // One answer never stands for several lines, so no calculation goes missing without an error.
   claim if spans_lines(line) { fails }
 
+  if find_line_break(line) is some(span) { fail Problem { span, message: stray_line_break } }
+
   tokens = lexer.tokenize(line)
   if tokens.is_empty() { return none }
 
   answer_text(evaluate(parser.parse(tokens)), per_inch)
+}
+
+fn find_line_break(text: Str) -> Span? {
+  claim (result is not none) == spans_lines(text)
+
+  var start = 0
+  for c in text.chars {
+    invariant spans_lines(text) == spans_lines(_rest)
+
+    end = start + c.utf8_size()
+    if c is '\n' | '\u{b}' | '\u{c}' | '\r' | '\u{85}' | '\u{2028}' | '\u{2029}' {
+      return Span { start, end }
+    }
+
+    start = end
+  }
+
+  none
 }
 
 fn evaluate(steps: [Step]) -> Value {
