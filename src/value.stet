@@ -55,7 +55,9 @@ spec fn is_exact(operator: Operator, a: Ratio, b: Ratio, answer: Ratio) -> Bool 
 pub fn Operator.apply(self, left: Value, right: Value) -> Value {
   spec has_units = units_agree(self, left.kind, right.kind, :number)
     or units_agree(self, left.kind, right.kind, :length)
-  claim succeeds == (has_units and not (self == :divide and right.amount.is_zero()))
+  spec divides_by_zero =
+    self == :divide and right.amount is :rational(divisor) and divisor.top() == 0
+  claim succeeds == (has_units and not divides_by_zero)
   claim if succeeds { units_agree(self, left.kind, right.kind, result.kind) }
   claim if succeeds and left.amount is :rational(a) and right.amount is :rational(b) {
     result.amount is :rational(answer) and is_exact(self, a, b, answer)
