@@ -195,6 +195,12 @@ pub fn Real.round(self, parts: Parts) -> Integer {
     }
   }
 
+  // A fraction that's halfway between two counts gets the one that's further from zero.
+  claim if self is :rational(ratio) {
+    excess = result.value().abs() * ratio.bottom() - ratio.top().abs() * parts
+    2 * excess != -ratio.bottom()
+  }
+
   // With roots in it, the number is known to lie within bounds that all round to this count.
   claim if self is :irrational(quotient) { quotient.rounds_to(result.value(), parts) }
 
