@@ -21,7 +21,7 @@ Build it with `stet build -o framecalc`. Then give it a file, or type at it, wit
       8' + 6:12
          ^
 
-Lengths print to the nearest 1/16". `--round-to` (or `-r`) takes any other 1/N, or 1 for whole inches. A line with an error gets no answer, and the lines after it are still worked out. The exit code is 1 if any line had an error, and 2 for a wrong option or input that can't be read.
+Lengths print to the nearest 1/16". `--round-to` (or `-r`) takes any other 1/N, or 1 for whole inches. A line with an error gets no answer, and the lines after it are still worked out. The exit code is 1 if any line had an error, 2 for a wrong option or input that can't be read, and 101 if the answers can't be written, as on a full disk.
 
 ## The language
 
@@ -48,7 +48,7 @@ Lengths print to the nearest 1/16". `--round-to` (or `-r`) takes any other 1/N, 
 
 Lengths add to and subtract from lengths, and numbers from numbers. A length can be multiplied or divided by a number, and a length divided by a length is a number. Anything else, such as `8' + 3`, `2' * 4'` or arithmetic on a pitch, is an error. `6/12` is a fraction and never a pitch.
 
-Square roots are held exactly, and at the end they're worked out to as many places as it takes to settle the rounding. Long sums of them are quick. But if one line multiplies or divides by many *sums* of slopes, each with its own pitch, the work multiplies with each: twelve take under a second, and eighteen take ten seconds or more.
+Square roots are held exactly, and at the end they're worked out to as many places as it takes to settle the rounding. Long sums of them are quick, up to a thousand or so different pitches. But if one line multiplies or divides by many *sums* of slopes, the work multiplies with each new pitch: twelve take under a second, and eighteen take from ten seconds to a couple of minutes. Eighty that share eight pitches can take ten seconds too.
 
 ## What's proved, and what's tested
 
@@ -57,7 +57,7 @@ Proved, for every input:
 *Reading a line*
 - A comment can't hide the next line. Lines end with LF or CR LF, and one that holds any other line break gets an error.
 - A line is split into numbers, lengths, pitches and signs by the spelling rules above, which src/spelling.stet and src/spacing.stet set out for the prover. It's refused at that stage exactly when it breaks them, and nothing but blanks and a comment is skipped.
-- Each number, length and pitch is read at its exact value. Whatever their digits, `3-1/2"` is accepted as one length of three and a half inches, and `12" / 3/4` as one division by three quarters.
+- Each number, length and pitch is read at its exact value. `3-1/2"` is accepted as one length of three and a half inches, and `12" / 3/4` as one division by three quarters. The same goes for any other digits, as long as a mixed number's fraction is less than 1 and there's no 0 below a bar.
 - A hyphen or a slash only becomes subtraction or division if it has a space, a tab or an end of the line on each side.
 
 *Working it out*
@@ -77,5 +77,6 @@ The proofs are about calls that return, so they don't show that the program neve
 Only tested:
 - **Arithmetic on values with roots,** apart from multiplying single roots, and noticing when roots cancel to a fraction. Generated expressions are compared with a separate model that works to 200 decimal places. They branch on both sides of an operator, have decimals, divide by lengths and by sums of roots, and are steered onto a tie, or to within as little as 1e-80 of one.
 - **Precedence, parentheses, which tokens may follow which, and where an error points.** Every line of up to seven pieces, from a set of thirteen, is compared with a separate parser as far as its first misplaced piece, and so are longer generated ones. Where a spelling error points is tested by examples.
+- **Joining the proved steps together:** that each operator and function is handed the right values, and that the rounding is handed the fraction that you picked.
 - **How a plain number or a pitch prints,** and that printed fractions are in lowest terms.
-- **The command itself:** its files, options and exit codes.
+- **The command itself:** its files, options and exit codes, and splitting the input into lines. The exit code for a full disk was only tried by hand.
