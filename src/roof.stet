@@ -46,13 +46,6 @@ pub fn Function.call(self, pitch: Value, run: Value) -> Value {
   :rational(rise) = pitch.amount else panic("a pitch only comes from a literal")
   per_inch = @per_inch_of_run(rise)
   amount = run.amount.mul(per_inch)
-  proof {
-    if self == :rise
-        and (run.amount, per_inch, amount)
-          is (:rational(r), :rational(gradient), :rational(answer)) {
-      equal_product(answer.value(), r.value(), gradient.value(), r.value(), gradient_of(rise))
-    }
-  }
 
   prove if run.amount.is_single() { amount.has_square(@square(rise, run.amount.square())) } by {
     @scales_with_run(rise, run.amount.square(), per_inch.square(), amount.square())

@@ -23,7 +23,6 @@ proof fn inches_read_back(whole: Int, part: Fraction, shows_zero: Bool) {
     and amount.size == text.size
     and amount.value.equals(Fraction { top: whole }.plus(part))
 
-  digits_read_back(whole)
   if part.top == 0 {
     // This step is kept so that each of the three spellings shows its reason.
     whole_is_one_number(decimal(whole), "\"")
