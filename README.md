@@ -45,6 +45,8 @@ Lengths print to the nearest 1/16". `--round-to` (or `-r`) takes any other 1/N, 
 | `12' / 3/4` | 12' divided by three quarters |
 | `12' / 3 / 4` | 12' divided by 3, and then by 4 |
 | `3 -1/2`, `3-1`, `8'-3"`, `12'/3/4`, `8'/2` | an error that points to the hyphen or the slash |
+| `8' + -1/8"` | 8' plus a negative eighth |
+| `8' +- 1/8"`, `8' +-1/8"` | an error that points to the `+`, since it reads as a tolerance |
 
 Lengths add to and subtract from lengths, and numbers from numbers. A length can be multiplied or divided by a number, and a length divided by a length is a number. Anything else, such as `8' + 3`, `2' * 4'` or arithmetic on a pitch, is an error. `6/12` is a fraction and never a pitch.
 

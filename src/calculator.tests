@@ -158,6 +158,17 @@ test "every spacing of 3-1/2 has its one meaning, or is refused" {
   }
 }
 
+test "a tolerance is refused at its plus sign" {
+  line = each(`8' +- 1/8"`, `8' +-1/8"`, `8'+-1/8"`, "3+-2", "3 +-(2)", "+-2", "3 +-")
+  expect outcome(line)
+    == `[+] +- reads as a tolerance: leave it out, or add a negative value as in 8' + -1/8"`
+}
+
+test "a minus sign that doesn't touch a plus sign still negates" {
+  expect outcome(each(`8' + -1/8"`, `8'+ -1/8"`, `8'+(-1/8")`)) == `7' 11-7/8"`
+  expect outcome(each("(- 3)", "3*-1", "-3 # +- 1/8")) == "-3"
+}
+
 test "a line break inside a line is pointed to, in a comment or out of one" {
   line_break = each("\r", "\u{b}", "\u{c}", "\u{85}", "\u{2028}", "\u{2029}")
   before = each("", "8’", "# Wall A", "8’ # a 2×4")

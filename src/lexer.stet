@@ -59,6 +59,13 @@ pub fn tokenize(line: Str) -> List<Token> {
     }
   }
 
+  // A tolerance, as in 8' +-1/8", is never taken for an addition.
+  claim if succeeds {
+    every token in result {
+      if token.symbol is :operator(:add) { line.get(token.span.end) != '-' }
+    }
+  }
+
   // A line is refused only if the rules say so, and otherwise each token is the word that they
   // give.
   claim succeeds == (words_of(line) is not none)
@@ -120,7 +127,7 @@ fn read_symbol(edit input: Scanner, follows_value: Bool) -> Symbol {
     '(' => :open(none)
     ',' => :comma
     ')' => :close
-    '+' => :operator(:add)
+    '+' if not input.rest.starts_with("-") => :operator(:add)
     '*' => :operator(:multiply)
     '-' if is_spaced => :operator(:subtract)
     '/' if is_spaced => :operator(:divide)
@@ -147,6 +154,7 @@ fn complaint_about(character: Char) -> Text {
     '-' => "this hyphen is ambiguous: put a space on each side to subtract, or write a mixed number like 3-1/2"
     '/' =>
       "this slash is ambiguous: put a space on each side to divide, or write a fraction like 3/4"
+    '+' => `+- reads as a tolerance: leave it out, or add a negative value as in 8' + -1/8"`
     ':' => "a pitch is written with no spaces or marks, like 6:12"
     _ if literal.is_unit_mark("{character}") =>
       "a foot or inch mark goes right after its number, as in 8' 3\""

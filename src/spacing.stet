@@ -32,7 +32,7 @@ spec fn sign_at(line: [u8], at: Int, follows_value: Bool) -> Meaning? {
     some('(') => :open(none)
     some(',') => :comma
     some(')') => :close
-    some('+') => :operator(:add)
+    some('+') if line.get(at + 1) != '-' => :operator(:add)
     some('*') => :operator(:multiply)
     some('-') if is_spaced => :operator(:subtract)
     some('/') if is_spaced => :operator(:divide)
