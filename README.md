@@ -48,6 +48,8 @@ Lengths print to the nearest 1/16". `--round-to` (or `-r`) takes any other 1/N, 
 | `8' + -1/8"` | 8' plus a negative eighth |
 | `8' +- 1/8"`, `8' +-1/8"` | an error that points to the `+`, since it reads as a tolerance |
 
+`8' 31/2"` is refused, since it's almost surely `8' 3 1/2"` with its space lost: a fraction that's all of the inches after feet has to be less than 1. That check has two limits. With no feet in front, `31/2"` is 31 halves, because `5/4"` is a real board thickness. And nobody can tell `8' 11/16"` from `8' 1 1/16"` with its space lost, so it's eleven sixteenths.
+
 Lengths add to and subtract from lengths, and numbers from numbers. A length can be multiplied or divided by a number, and a length divided by a length is a number. Anything else, such as `8' + 3`, `2' * 4'` or arithmetic on a pitch, is an error. `6/12` is a fraction and never a pitch.
 
 Square roots are held exactly, and at the end they're worked out to as many places as it takes to settle the rounding. Long sums of them are quick, up to a thousand or so different pitches. But if one line multiplies or divides by many *sums* of slopes, the work multiplies with each new pitch: twelve take under a second, and eighteen take from ten seconds to a couple of minutes. Eighty that share eight pitches can take ten seconds too.

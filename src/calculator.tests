@@ -94,6 +94,7 @@ test "an error points to the same spot later in a line" {
     `8'-3"`,
     "8' 3",
     `8.5' 3"`,
+    `8' 31/2"`,
     "3-5/4",
     "1/0",
     "1/2.5",

@@ -9,7 +9,7 @@ import ./problem { Problem, Span }
 import ./ratio { Ratio }
 import ./spelling {
   Amount, Literal, amount_at, blank_count, digit_count, foot_mark_size, fraction_at, inch_mark_size,
-  inches_at, is_fraction_at, is_number_at, literal_at,
+  inches_at, is_fraction_at, is_number_at, literal_at, marked_inches_at,
 }
 import ./value { Value, pitch_run }
 
@@ -112,12 +112,10 @@ fn read_after_feet(edit input: Scanner, feet: Ratio) -> Ratio {
 
   if not starts_literal(after_blanks(input.rest)) { return feet_in_inches }
   skip_blanks(edit input)
-  spec written = amount_at(input.rest)
+  spec written = marked_inches_at(input.rest)
   start = input.offset()
-  inches = read_amount(edit input)
-  if not eat_inch_mark(edit input) {
-    fail problem_since(input, start, `a number after feet needs an inch mark, as in 8' 3"`)
-  }
+  inches = read_marked_inches(edit input)
+    else fail problem_since(input, start, `a number after feet needs an inch mark, as in 8' 3"`)
 
   if not feet.is_whole() {
     fail problem_since(input, start, "inches can only follow whole feet")
@@ -137,6 +135,28 @@ fn read_after_feet(edit input: Scanner, feet: Ratio) -> Ratio {
   }
 
   length
+}
+
+// Reads the inches that come after feet, and returns none if they have no inch mark.
+fn read_marked_inches(edit input: Scanner) -> Ratio? {
+  spec spelled = marked_inches_at((old input).rest)
+  proved require is_number_at(input.rest)
+  claim (succeeds and result is not none) == (spelled is not none)
+  claim if succeeds and result is some(given) { has_read(old input, input, spelled, given) }
+
+  start = input.offset()
+  is_fraction = starts_fraction(input.rest)
+  inches = read_amount(edit input)
+  span = Span { start, end: input.offset() }
+  if not eat_inch_mark(edit input) { return none }
+  if is_fraction and not inches.is_below(1) {
+    fail Problem {
+      span,
+      message: `a fraction after feet has to be less than 1: is a space missing, as in 8' 3 1/2"?`,
+    }
+  }
+
+  inches
 }
 
 // Whether the scanner has moved on by just this many bytes.

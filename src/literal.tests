@@ -45,6 +45,16 @@ test "a malformed literal is refused at the part that's wrong" {
   expect outcome(`3-1/0"`) == "[1/0] a fraction can't have 0 below the bar"
 }
 
+test "a fraction that's all of the inches after feet has to be less than 1" {
+  refusal = `a fraction after feet has to be less than 1: is a space missing, as in 8' 3 1/2"?`
+  expect outcome(each(`8' 31/2"`, `8'31/2"`, "8’\t31/2”")) == "[31/2] {refusal}"
+  expect outcome(`8' 4/4"`) == "[4/4] {refusal}"
+  expect outcome(`0' 5/4"`) == "[5/4] {refusal}"
+  expect outcome(`8' 11/16"`) == "1547/16 in|"
+  expect outcome(`5/4"`) == "5/4 in|"
+  expect outcome(`8' + 31/2"`) == `96/1 in| + 31/2"`
+}
+
 test "a printed length reads back the same" (marks: u32, per_inch: u8) {
   parts = Int(per_inch) + 1
   var input = scan.new(notation.length_text(Integer.from_int(marks), parts))

@@ -68,6 +68,12 @@ pub fn Ratio.equals_int(self, number: Int) -> Bool {
   @numerator.compare(@denominator.mul_int(number)) == 0
 }
 
+pub fn Ratio.is_below(self, number: Int) -> Bool {
+  claim result == (@top() < number * @bottom())
+
+  @numerator.compare(@denominator.mul_int(number)) < 0
+}
+
 pub fn Ratio.neg(self) -> Ratio {
   claim result.top() == -@top() and result.bottom() == @bottom()
 

@@ -94,6 +94,17 @@ pub spec fn inch_mark_size(text: [u8]) -> Int {
   }
 }
 
+// Inches and their mark, as they may be written after feet. A fraction by itself is less than 1.
+pub spec fn marked_inches_at(text: [u8]) -> Amount? {
+  claim if result is some(amount) { 0 < amount.size <= text.size and amount.value.bottom > 0 }
+
+  inches = try amount_at(text)
+  mark = inch_mark_size(text[inches.size..])
+  if mark == 0 { return none }
+  if is_fraction_at(text) and inches.value.top >= inches.value.bottom { return none }
+  Amount { value: inches.value, size: inches.size + mark }
+}
+
 // The inches that follow a foot mark, which are worth 0 if none do.
 pub spec fn inches_at(text: [u8]) -> Amount? {
   claim if result is some(amount) { 0 <= amount.size <= text.size and amount.value.bottom > 0 }
@@ -101,13 +112,8 @@ pub spec fn inches_at(text: [u8]) -> Amount? {
   if text.get(0) == '-' and is_number_at(text[1..]) { return none }
   gap = blank_count(text)
   if not is_number_at(text[gap..]) { return Amount { value: Fraction { top: 0 }, size: 0 } }
-  inches = try amount_at(text[gap..])
-  mark = inch_mark_size(text[gap + inches.size..])
-  if mark == 0 {
-    none
-  } else {
-    Amount { value: inches.value, size: gap + inches.size + mark }
-  }
+  inches = try marked_inches_at(text[gap..])
+  Amount { value: inches.value, size: gap + inches.size }
 }
 
 // A length is worth its inches, and a pitch its rise.
