@@ -29,6 +29,7 @@ Lengths print to the nearest 1/16". `--round-to` (or `-r`) takes any other 1/N, 
 |-|-|
 | a number | `3`, `3.5`, `3/4`, `3-1/2` or `3 1/2` |
 | a length | `8'`, `3-1/2"`, `8' 3-1/2"` or `8'3 1/2"` |
+| a dimension from a drawing | `8'-3"`, `8'-3 1/2"` or `8'-1/2"`, where the feet are whole and the inches come to less than 12 |
 | a pitch | `6:12` or `4-1/2:12`, which is inches of rise in 12 of run |
 | the rise over a run | `rise(6:12, 10')` |
 | the sloping length over a run | `slope(6:12, 10')` |
@@ -36,7 +37,7 @@ Lengths print to the nearest 1/16". `--round-to` (or `-r`) takes any other 1/N, 
 | a negative value | `-8' 3"`, where the sign covers the whole length |
 | a comment | `#` and the rest of the line |
 
-**To subtract or divide, put a space on each side of the `-` or `/`.** Without spaces they're part of a number.
+**To subtract or divide, put a space on each side of the `-` or `/`.** Without spaces they're part of a number or a length.
 
 | This | Means |
 |-|-|
@@ -44,7 +45,7 @@ Lengths print to the nearest 1/16". `--round-to` (or `-r`) takes any other 1/N, 
 | `3 - 1/2` | three less a half |
 | `12' / 3/4` | 12' divided by three quarters |
 | `12' / 3 / 4` | 12' divided by 3, and then by 4 |
-| `3 -1/2`, `3-1`, `8'-3"`, `12'/3/4`, `8'/2` | an error that points to the hyphen or the slash |
+| `3 -1/2`, `3-1`, `8'-14"`, `12'/3/4`, `8'/2` | an error that points to the hyphen or the slash |
 | `8' + -1/8"` | 8' plus a negative eighth |
 | `8' +- 1/8"`, `8' +-1/8"` | an error that points to the `+`, since it reads as a tolerance |
 

@@ -16,6 +16,22 @@ test "a mixed number's hyphen isn't subtraction" {
   expect outcome(`3 - 1/2"`) == "[-] can't subtract a length from a number"
 }
 
+test "a dimension from a drawing is one length" {
+  expect outcome(`8'-3"`) == `8' 3"`
+  expect outcome(each(`8'-3 1/2"`, `8'-3-1/2"`, `8'-3.5"`)) == `8' 3-1/2"`
+  expect outcome(`8'-0"`) == `8' 0"`
+  expect outcome(`8'-1/2"`) == `8' 0-1/2"`
+  expect outcome("8’-11 15/16”") == `8' 11-15/16"`
+  expect outcome(`-8'-3"`) == `-8' 3"`
+  expect outcome(`24'-4 1/2" + 12'-6"`, per_inch: 32) == `36' 10-1/2"`
+  expect outcome(`2 * 8'-3"`, per_inch: 32) == `16' 6"`
+  expect outcome(`8'-0" - 3"`, per_inch: 32) == `7' 9"`
+  expect outcome(`12'-6" / 3/4`, per_inch: 32) == `16' 8"`
+  expect outcome(`slope(5:12, 12'-6")`, per_inch: 32) == `13' 6-1/2"`
+  expect outcome(`8'-3" / 32`, per_inch: 32) == `3-3/32"`
+  expect outcome(each(`8' 0"-3"`, `8'-0"-3"`)).starts_with("[-] this hyphen is ambiguous")
+}
+
 test "a fraction bar isn't division" {
   expect outcome("12' / 3/4") == `16' 0"`
   expect outcome("12' / 3 / 4") == `1' 0"`
@@ -91,7 +107,7 @@ test "an error points to the same spot later in a line" {
     "6:10",
     "rise 6:12",
     "8ft",
-    `8'-3"`,
+    `8'-14"`,
     "8' 3",
     `8.5' 3"`,
     `8' 31/2"`,

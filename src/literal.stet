@@ -9,7 +9,7 @@ import ./problem { Problem, Span }
 import ./ratio { Ratio }
 import ./spelling {
   Amount, Literal, amount_at, blank_count, digit_count, foot_mark_size, fraction_at, inch_mark_size,
-  inches_at, is_fraction_at, is_number_at, literal_at, marked_inches_at,
+  inches_at, is_fraction_at, is_number_at, joinable_inches_at, literal_at, marked_inches_at,
 }
 import ./value { Value, pitch_run }
 
@@ -19,6 +19,8 @@ const digits = ascii_set("0123456789")
 // Phones and word processors turn straight quotes into curly ones or primes.
 const foot_marks: List<Text> = ["'", "’", "′"]
 const inch_marks: List<Text> = ["\"", "”", "\u{2033}"]
+
+const hyphen_joins_nothing = `this hyphen is ambiguous: put a space on each side to subtract, or join whole feet to less than 12 inches, as in 8'-3"`
 
 pub fn starts_literal(text: Str) -> Bool {
   claim result == is_number_at(text)
@@ -102,28 +104,17 @@ fn read_after_feet(edit input: Scanner, feet: Ratio) -> Ratio {
   }
 
   feet_in_inches = feet.mul(Ratio.from_int(inches_per_foot))
-  if input.rest.starts_with("-") and starts_literal(input.rest[1..]) {
-    span = Span { start: input.offset(), end: input.offset() + 1 }
-    fail Problem {
-      span,
-      message: `this hyphen is ambiguous: write 8' 3" for one length, or 8' - 3" to subtract`,
-    }
-  }
-
-  if not starts_literal(after_blanks(input.rest)) { return feet_in_inches }
-  skip_blanks(edit input)
-  spec written = marked_inches_at(input.rest)
-  start = input.offset()
-  inches = read_marked_inches(edit input)
-    else fail problem_since(input, start, `a number after feet needs an inch mark, as in 8' 3"`)
-
-  if not feet.is_whole() {
-    fail problem_since(input, start, "inches can only follow whole feet")
+  inches = if input.rest.starts_with("-") and starts_literal(input.rest[1..]) {
+    read_hyphen_and_inches(edit input, feet)
+  } else if starts_literal(after_blanks(input.rest)) {
+    read_blanks_and_inches(edit input, feet)
+  } else {
+    return feet_in_inches
   }
 
   length = feet_in_inches.add(inches)
   proof {
-    if written is some(amount) {
+    if spelled is some(amount) {
       equal_sum(
         length.value(),
         feet_in_inches.value(),
@@ -135,6 +126,50 @@ fn read_after_feet(edit input: Scanner, feet: Ratio) -> Ratio {
   }
 
   length
+}
+
+// Reads the -3" of 8'-3".
+fn read_hyphen_and_inches(edit input: Scanner, feet: Ratio) -> Ratio {
+  spec spelled = inches_at((old input).rest)
+  proved require input.rest.get(0) == '-' and is_number_at(input.rest.bytes[1..])
+  claim succeeds == (spelled is not none and feet.top() % feet.bottom() == 0)
+  claim if succeeds { has_read(old input, input, spelled, result) }
+
+  start = input.offset()
+  _ = input.eat("-")
+  hyphen = Span { start, end: input.offset() }
+  if read_joinable_inches(edit input) is some(inches) and feet.is_whole() { return inches }
+  fail Problem { span: hyphen, message: hyphen_joins_nothing }
+}
+
+// Reads what follows the foot mark in 8' 3" or 8'3".
+fn read_blanks_and_inches(edit input: Scanner, feet: Ratio) -> Ratio {
+  spec spelled = inches_at((old input).rest)
+  proved require is_number_at(input.rest.bytes[blank_count(input.rest)..])
+  claim succeeds == (spelled is not none and feet.top() % feet.bottom() == 0)
+  claim if succeeds { has_read(old input, input, spelled, result) }
+
+  skip_blanks(edit input)
+  start = input.offset()
+  inches = read_marked_inches(edit input)
+    else fail problem_since(input, start, `a number after feet needs an inch mark, as in 8' 3"`)
+
+  if not feet.is_whole() {
+    fail problem_since(input, start, "inches can only follow whole feet")
+  }
+
+  inches
+}
+
+// Returns none for anything but inches that a hyphen can join to feet.
+fn read_joinable_inches(edit input: Scanner) -> Ratio? {
+  spec spelled = joinable_inches_at((old input).rest)
+  proved require is_number_at(input.rest)
+  claim (succeeds and result is not none) == (spelled is not none)
+  claim if succeeds and result is some(given) { has_read(old input, input, spelled, given) }
+
+  inches = try read_marked_inches(edit input)
+  if inches.is_below(inches_per_foot) { inches } else { none }
 }
 
 // Reads the inches that come after feet, and returns none if they have no inch mark.

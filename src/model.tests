@@ -15,7 +15,7 @@ type Binding = sum | product | whole
 data Expression { text: Text, value: Number, binding: Binding = :whole }
 
 data Amount { whole: Small, top: Small, bottom: Denominator, has_hyphen: Bool }
-data Length { feet: Small, inches: Amount }
+data Length { feet: Small, inches: Amount, has_hyphen: Bool }
 
 fn Amount.written(self) -> Expression {
   top = @top % @bottom
@@ -30,12 +30,16 @@ fn Amount.written(self) -> Expression {
   Expression { text, value: Number(@whole * @bottom + top, @bottom) }
 }
 
-fn feet_and_inches(feet: Int, inches: Expression) -> Expression {
-  text = if feet == 0 { "{inches.text}\"" } else { "{feet}' {inches.text}\"" }
+fn is_under_a_foot(inches: Number) -> Bool { inches.minus(Number(12)).sign() < 0 }
+
+// A hyphen is only written where it can join the two.
+fn feet_and_inches(feet: Int, inches: Expression, has_hyphen: Bool = false) -> Expression {
+  joint = if has_hyphen and is_under_a_foot(inches.value) { "-" } else { " " }
+  text = if feet == 0 { "{inches.text}\"" } else { "{feet}'{joint}{inches.text}\"" }
   Expression { text, value: Number(feet * 12).plus(inches.value) }
 }
 
-fn Length.written(self) -> Expression { feet_and_inches(@feet, @inches.written()) }
+fn Length.written(self) -> Expression { feet_and_inches(@feet, @inches.written(), @has_hyphen) }
 
 // Parentheses are only written where precedence needs them.
 fn Expression.operand(self, needed: Binding) -> Text {
@@ -198,7 +202,10 @@ fn Builder.pitch(edit self) -> Expression {
 
 fn Builder.plain_length(edit self) -> Expression {
   amount = @amount()
-  if @rng.chance(0.8) { return feet_and_inches(@rng.below(16), amount) }
+  if @rng.chance(0.8) {
+    return feet_and_inches(@rng.below(16), amount, @rng.chance(0.5))
+  }
+
   Expression { text: "{amount.text}'", value: amount.value.times(Number(12)) }
 }
 

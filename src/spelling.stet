@@ -105,11 +105,21 @@ pub spec fn marked_inches_at(text: [u8]) -> Amount? {
   Amount { value: inches.value, size: inches.size + mark }
 }
 
+// The same, if a hyphen can join them to feet.
+pub spec fn joinable_inches_at(text: [u8]) -> Amount? {
+  inches = try marked_inches_at(text)
+  if inches.value.top < 12 * inches.value.bottom { inches } else { none }
+}
+
 // The inches that follow a foot mark, which are worth 0 if none do.
 pub spec fn inches_at(text: [u8]) -> Amount? {
   claim if result is some(amount) { 0 <= amount.size <= text.size and amount.value.bottom > 0 }
 
-  if text.get(0) == '-' and is_number_at(text[1..]) { return none }
+  if text.get(0) == '-' and is_number_at(text[1..]) {
+    joined = try joinable_inches_at(text[1..])
+    return Amount { value: joined.value, size: 1 + joined.size }
+  }
+
   gap = blank_count(text)
   if not is_number_at(text[gap..]) { return Amount { value: Fraction { top: 0 }, size: 0 } }
   inches = try marked_inches_at(text[gap..])
