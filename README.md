@@ -49,6 +49,8 @@ Lengths print to the nearest 1/16". `--round-to` (or `-r`) takes any other 1/N, 
 | `8' + -1/8"` | 8' plus a negative eighth |
 | `8' +- 1/8"`, `8' +-1/8"` | an error that points to the `+`, since it reads as a tolerance |
 
+**`8' - 3"` is refused,** since it may be a dimension or a subtraction. Write `8'-3"` for the one, and `8' 0" - 3"` or `8' - (3")` for the other. That goes for just those hyphens that would make a dimension if their blanks were taken out, whatever else is on the line. So `8' - 14"`, `8' - 1' 3"`, `8.5' - 3"`, `8' - 3 * 1-1/2"` and `8' - 5/4"` all subtract.
+
 `8' 31/2"` is refused, since it's almost surely `8' 3 1/2"` with its space lost: a fraction that's all of the inches after feet has to be less than 1. That check has two limits. With no feet in front, `31/2"` is 31 halves, because `5/4"` is a real board thickness. And nobody can tell `8' 11/16"` from `8' 1 1/16"` with its space lost, so it's eleven sixteenths.
 
 Lengths add to and subtract from lengths, and numbers from numbers. A length can be multiplied or divided by a number, and a length divided by a length is a number. Anything else, such as `8' + 3`, `2' * 4'` or arithmetic on a pitch, is an error. `6/12` is a fraction and never a pitch.

@@ -32,6 +32,73 @@ test "a dimension from a drawing is one length" {
   expect outcome(each(`8' 0"-3"`, `8'-0"-3"`)).starts_with("[-] this hyphen is ambiguous")
 }
 
+const both_ways =
+  `[-] this hyphen is ambiguous: write 8'-3" for one length, or 8' 0" - 3" to subtract`
+
+test "a dimension with blanks around its hyphen is refused, whatever else is on the line" {
+  line = each(
+    `8' - 3"`,
+    `24' - 4 1/2" + 12'-6"`,
+    `2 * 8' - 3"`,
+    `8' - 3" * 2`,
+    "8'  -\t11-7/8\"",
+    `8' - 0"`,
+    `8' - 1/2"`,
+    `-8' - 3"`,
+    `9' - 8' - 3"`,
+    `slope(6:12, 8' - 3")`,
+    `8' -3"`,
+    `8'- 3"`,
+  )
+  expect outcome(line) == both_ways
+}
+
+test "a spaced hyphen that couldn't make a dimension still subtracts" {
+  expect outcome(each(`8' 0" - 3"`, `8' - (3")`, `(8') - 3"`, `8' - 0' 3"`)) == `7' 9"`
+  expect outcome(`8' - 12"`) == `7' 0"`
+  expect outcome(`8' - 14"`) == `6' 10"`
+  expect outcome(each(`8' - 1' 3"`, `8' - 1'-3"`)) == `6' 9"`
+  expect outcome(`8.5' - 3"`) == `8' 3"`
+  expect outcome(`8' - 3 * 1-1/2"`) == `7' 7-1/2"`
+  expect outcome(`8' - 5/4"`) == `7' 10-3/4"`
+  expect outcome(`slope(6:12, 10') - 3"`) == `10' 11-3/16"`
+  expect outcome(`8'-3" # +- 1/8", drawn as 8' - 3"`) == `8' 3"`
+}
+
+test "a malformed number after a spaced hyphen gets its own error" {
+  expect outcome(`8' - 1/0"`) == "[1/0] a fraction can't have 0 below the bar"
+  expect outcome(`8' - 3-5/4"`) == "[5/4] the fraction in a mixed number has to be less than 1"
+}
+
+test "every spacing of a hyphen after feet gives the dimension, a plain subtraction or an error" {
+  (feet, is_whole) = each(("8'", true), ("0’", true), ("16/2′", true), ("8.5'", false))
+  (inches, can_join) = each(
+    (`0"`, true),
+    ("3 1/2”", true),
+    (`11-63/64"`, true),
+    (`.5"`, true),
+    (`3/4"`, true),
+    (`4/4"`, false),
+    (`12"`, false),
+    (`1' 3"`, false),
+    (`3 * 1"`, false),
+  )
+  hyphen = each("-", " -", "- ", " - ", "\t-  ")
+  (before, after) = each(("", ""), ("2 * -", " / 3"), ("rise(6:12, 9' + ", ")"))
+  given = outcome("{before}{feet}{hyphen}{inches}{after}")
+  if is_whole and can_join {
+    joined = outcome("{before}{feet} {inches}{after}")
+    expect given == if hyphen == "-" { joined } else { both_ways }
+  } else if hyphen is " - " | "\t-  " {
+    expect given == outcome("{before}({feet}) - {inches}{after}") and not given.starts_with("[")
+  } else if hyphen == "-" and inches == `4/4"` {
+    expect given.starts_with("[4/4] a fraction after feet has to be less than 1")
+  } else {
+    // Here the advice to space the hyphen is safe, as the case above shows.
+    expect given.starts_with("[-] this hyphen is ambiguous: put a space on each side to subtract")
+  }
+}
+
 test "a fraction bar isn't division" {
   expect outcome("12' / 3/4") == `16' 0"`
   expect outcome("12' / 3 / 4") == `1' 0"`
@@ -79,7 +146,7 @@ test "a pitch takes no part in arithmetic" {
 
 test "a pitch and a run give the rise" {
   expect outcome("rise(6:12, 10')") == `5' 0"`
-  expect outcome(`rise (4-1/2:12,(24' - 1-1/2") / 2) + 4"`) == `4' 9-3/4"`
+  expect outcome(`rise (4-1/2:12,(24' 0" - 1-1/2") / 2) + 4"`) == `4' 9-3/4"`
   expect outcome("2 * rise(6:12, rise(6:12, 10'))") == `5' 0"`
   expect outcome(each("rise(0:12, 10')", "rise(6:12, 0')")) == `0"`
 }
@@ -108,6 +175,7 @@ test "an error points to the same spot later in a line" {
     "rise 6:12",
     "8ft",
     `8'-14"`,
+    `8' - 3"`,
     "8' 3",
     `8.5' 3"`,
     `8' 31/2"`,

@@ -8,8 +8,9 @@ import ./notation { inches_per_foot }
 import ./problem { Problem, Span }
 import ./ratio { Ratio }
 import ./spelling {
-  Amount, Literal, amount_at, blank_count, digit_count, foot_mark_size, fraction_at, inch_mark_size,
-  inches_at, is_fraction_at, is_number_at, joinable_inches_at, literal_at, marked_inches_at,
+  Amount, Literal, amount_at, blank_count, could_join_at, digit_count, foot_mark_size, fraction_at,
+  inch_mark_size, inches_at, is_fraction_at, is_number_at, joinable_inches_at, literal_at,
+  marked_inches_at,
 }
 import ./value { Value, pitch_run }
 
@@ -21,6 +22,9 @@ const foot_marks: List<Text> = ["'", "’", "′"]
 const inch_marks: List<Text> = ["\"", "”", "\u{2033}"]
 
 const hyphen_joins_nothing = `this hyphen is ambiguous: put a space on each side to subtract, or join whole feet to less than 12 inches, as in 8'-3"`
+
+const dimension_or_subtraction =
+  `this hyphen is ambiguous: write 8'-3" for one length, or 8' 0" - 3" to subtract`
 
 pub fn starts_literal(text: Str) -> Bool {
   claim result == is_number_at(text)
@@ -96,8 +100,15 @@ fn read_pitch_run(edit input: Scanner) -> Bool {
 // Reads any inches that follow the feet, and returns the whole length in inches.
 fn read_after_feet(edit input: Scanner, feet: Ratio) -> Ratio {
   spec spelled = inches_at((old input).rest)
+  spec is_whole = feet.top() % feet.bottom() == 0
   claim succeeds
-    == (spelled is some(inches) and (inches.size == 0 or feet.top() % feet.bottom() == 0))
+    == (spelled is some(inches)
+      and if inches.size == 0 {
+        not (is_whole and could_join_at((old input).rest))
+      } else {
+        is_whole
+      })
+
   claim if succeeds and spelled is some(inches) {
     has_moved(old input, input, inches.size)
       and result.value().equals(feet.value().times(Fraction { top: 12 }).plus(inches.value))
@@ -108,6 +119,10 @@ fn read_after_feet(edit input: Scanner, feet: Ratio) -> Ratio {
     read_hyphen_and_inches(edit input, feet)
   } else if starts_literal(after_blanks(input.rest)) {
     read_blanks_and_inches(edit input, feet)
+  } else if could_join(input.rest) and feet.is_whole() {
+    skip_blanks(edit input)
+    span = Span { start: input.offset(), end: input.offset() + 1 }
+    fail Problem { span, message: dimension_or_subtraction }
   } else {
     return feet_in_inches
   }
@@ -159,6 +174,19 @@ fn read_blanks_and_inches(edit input: Scanner, feet: Ratio) -> Ratio {
   }
 
   inches
+}
+
+// Whether a hyphen comes next that would join inches to feet if it had no blanks around it.
+fn could_join(text: Str) -> Bool {
+  claim result == could_join_at(text)
+
+  after_hyphen = after_blanks(text).strip_prefix("-") else return false
+  var ahead = scan.new(after_blanks(after_hyphen))
+  if not starts_literal(ahead.rest) { return false }
+
+  // This only looks ahead. A malformed number gets its error when it's read in its turn.
+  inches = read_joinable_inches(edit ahead) catch _ { return false }
+  inches is not none
 }
 
 // Returns none for anything but inches that a hyphen can join to feet.

@@ -45,7 +45,8 @@ test "a literal stops before an operator" {
   expect outcome("3 - 1/2") == "3/1| - 1/2"
   expect outcome("3 / 4") == "3/1| / 4"
   expect outcome("3-1") == "3/1|-1"
-  expect outcome(`8' - 3"`) == `96/1 in| - 3"`
+  expect outcome(`8' - 14"`) == `96/1 in| - 14"`
+  expect outcome(`8' 0" - 3"`) == `96/1 in| - 3"`
 }
 
 test "a malformed literal is refused at the part that's wrong" {

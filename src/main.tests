@@ -51,6 +51,22 @@ test "a refused line is pointed to, and the others are still answered" with scen
   })
 }
 
+test "two walls that are copied from a drawing are added up or refused" with scenarios {
+  with_tool(() => {
+    write_file("walls", "24' - 4 1/2\" + 12' - 6\"\n24'-4 1/2\" + 12'-6\"\n")
+    expect run_command("walls") == CommandResult {
+      exit_code: 1,
+      stdout: "36' 10-1/2\"\n",
+      stderr: "walls:1:5: this hyphen is ambiguous: write 8'-3\" for one length, or 8' 0\" - 3\" to subtract\n"
+        + "  24' - 4 1/2\" + 12' - 6\"\n      ^\n",
+    }
+
+    expect run_command("", input: `8'-12"`).stderr.starts_with("<stdin>:1:3: ")
+    expect run_command("", input: `8' 31/2"`).stderr.starts_with("<stdin>:1:4: ")
+    expect run_command("", input: `8' +- 1/8"`).stderr.starts_with("<stdin>:1:4: ")
+  })
+}
+
 test "a file from Windows is read, and bytes that aren't UTF-8 only matter outside comments"
     with scenarios {
   with_tool(() => {

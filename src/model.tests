@@ -4,7 +4,7 @@ import big { Integer }
 import random { Rng }
 import ./calculator
 import ./long_decimal { Number }
-import ./problem { Problem }
+import ./problem { Problem, Span }
 
 type Small = Int where 0 <= it <= 15
 type Denominator = Int where 1 <= it <= 16
@@ -12,7 +12,14 @@ type Denominator = Int where 1 <= it <= 16
 // How tightly an expression holds together, from the loosest.
 type Binding = sum | product | whole
 
-data Expression { text: Text, value: Number, binding: Binding = :whole }
+data Expression {
+  text: Text,
+  value: Number,
+  binding: Binding = :whole,
+  // A hyphen between these two would read as a dimension, such as 8' - 3".
+  ends_with_whole_feet: Bool = false,
+  starts_with_few_inches: Bool = false,
+}
 
 data Amount { whole: Small, top: Small, bottom: Denominator, has_hyphen: Bool }
 data Length { feet: Small, inches: Amount, has_hyphen: Bool }
@@ -36,44 +43,79 @@ fn is_under_a_foot(inches: Number) -> Bool { inches.minus(Number(12)).sign() < 0
 fn feet_and_inches(feet: Int, inches: Expression, has_hyphen: Bool = false) -> Expression {
   joint = if has_hyphen and is_under_a_foot(inches.value) { "-" } else { " " }
   text = if feet == 0 { "{inches.text}\"" } else { "{feet}'{joint}{inches.text}\"" }
-  Expression { text, value: Number(feet * 12).plus(inches.value) }
+  Expression {
+    text,
+    value: Number(feet * 12).plus(inches.value),
+    starts_with_few_inches: feet == 0 and is_under_a_foot(inches.value),
+  }
+}
+
+fn only_feet(feet: Expression) -> Expression {
+  Expression {
+    text: "{feet.text}'",
+    value: feet.value.times(Number(12)),
+    ends_with_whole_feet: feet.value.minus(Number.whole(feet.value.nearest(1))).sign() == 0,
+  }
 }
 
 fn Length.written(self) -> Expression { feet_and_inches(@feet, @inches.written(), @has_hyphen) }
 
 // Parentheses are only written where precedence needs them.
-fn Expression.operand(self, needed: Binding) -> Text {
-  if Int(@binding) < Int(needed) { "({@text})" } else { @text }
+fn Expression.operand(self, needed: Binding) -> Expression {
+  if Int(@binding) < Int(needed) { Expression { text: "({@text})", value: @value } } else { self }
+}
+
+fn operation(left: Expression, sign: Str, right: Expression, value: Number) -> Expression {
+  Expression {
+    text: "{left.text} {sign} {right.text}",
+    value,
+    binding: if sign is "+" | "-" { :sum } else { :product },
+    ends_with_whole_feet: right.ends_with_whole_feet,
+    starts_with_few_inches: left.starts_with_few_inches,
+  }
 }
 
 fn Expression.plus(self, other: Expression) -> Expression {
-  text = "{@text} + {other.operand(:product)}"
-  Expression { text, value: @value.plus(other.value), binding: :sum }
+  operation(self, "+", other.operand(:product), @value.plus(other.value))
 }
 
+// If this would read as a dimension, it expects an error at the hyphen, and takes its advice.
 fn Expression.minus(self, other: Expression) -> Expression {
-  text = "{@text} - {other.operand(:product)}"
-  Expression { text, value: @value.minus(other.value), binding: :sum }
+  right = other.operand(:product)
+  difference = operation(self, "-", right, @value.minus(other.value))
+  if not (@ends_with_whole_feet and right.starts_with_few_inches) { return difference }
+
+  hyphen = Span { start: @text.size + 1, end: @text.size + 2 }
+  expect calculator.answer(difference.text, 1) fails Problem { span, .. } and span == hyphen
+  Expression { ..difference, text: "{@text} 0\" - {right.text}" }
 }
 
 fn Expression.times(self, other: Expression) -> Expression {
-  text = "{@operand(:product)} * {other.operand(:whole)}"
-  Expression { text, value: @value.times(other.value), binding: :product }
+  operation(@operand(:product), "*", other.operand(:whole), @value.times(other.value))
 }
 
 fn Expression.negated(self) -> Expression {
-  Expression { text: "-{@operand(:whole)}", value: @value.negated() }
+  size = @operand(:whole)
+  Expression {
+    text: "-{size.text}",
+    value: @value.negated(),
+    ends_with_whole_feet: size.ends_with_whole_feet,
+  }
 }
 
 // If the divisor is zero, this expects the calculator to say so, and returns none.
 fn Expression.over(self, divisor: Expression) -> Expression? {
-  text = "{@operand(:product)} / {divisor.operand(:whole)}"
+  (left, right) = (@operand(:product), divisor.operand(:whole))
   if divisor.value.sign() == 0 {
-    expect calculator.answer(text, 1) fails Problem { message: "can't divide by zero", .. }
+    expect calculator.answer("{left.text} / {right.text}", 1) fails Problem {
+      message: "can't divide by zero",
+      ..,
+    }
+
     return none
   }
 
-  Expression { text, value: @value.over(divisor.value), binding: :product }
+  operation(left, "/", right, @value.over(divisor.value))
 }
 
 type Side = rise | slope
@@ -150,6 +192,21 @@ test "every answer agrees with the model" (first: Length, steps: Steps, per_inch
   }
 }
 
+test "feet less inches is refused just where it reads as a dimension" (
+  feet: Amount,
+  inches: Amount,
+  factor: Amount,
+) {
+  left = only_feet(feet.written())
+  right = feet_and_inches(0, inches.written())
+  times = factor.written()
+  for first in [left, left.negated(), times.times(left), left.times(times), right.minus(left)] {
+    for second in [right, right.negated(), times.times(right), right.times(times)] {
+      expect_length(first.minus(second), 16)
+    }
+  }
+}
+
 // Builds expressions in which both sides of an operator may be compound, and checks each part of
 // them as it goes. It uses some parts again, so that roots cancel and quotients share a bottom.
 type Builder {
@@ -206,7 +263,7 @@ fn Builder.plain_length(edit self) -> Expression {
     return feet_and_inches(@rng.below(16), amount, @rng.chance(0.5))
   }
 
-  Expression { text: "{amount.text}'", value: amount.value.times(Number(12)) }
+  only_feet(amount)
 }
 
 fn Builder.length(edit self, depth: Int) -> Expression {

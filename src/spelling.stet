@@ -111,6 +111,15 @@ pub spec fn joinable_inches_at(text: [u8]) -> Amount? {
   if inches.value.top < 12 * inches.value.bottom { inches } else { none }
 }
 
+// Whether the text starts with a hyphen and inches that it could join, once any blanks on either
+// side of it were taken out.
+pub spec fn could_join_at(text: [u8]) -> Bool {
+  hyphen = blank_count(text)
+  if text.get(hyphen) != '-' { return false }
+  rest = text[hyphen + 1..]
+  joinable_inches_at(rest[blank_count(rest)..]) is not none
+}
+
 // The inches that follow a foot mark, which are worth 0 if none do.
 pub spec fn inches_at(text: [u8]) -> Amount? {
   claim if result is some(amount) { 0 <= amount.size <= text.size and amount.value.bottom > 0 }
@@ -151,7 +160,9 @@ pub spec fn literal_at(text: [u8]) -> Literal? {
   }
 
   inches = try inches_at(rest[mark..])
-  if inches.size > 0 and first.value.top % first.value.bottom != 0 { return none }
+  is_whole = first.value.top % first.value.bottom == 0
+  if inches.size > 0 and not is_whole { return none }
+  if inches.size == 0 and is_whole and could_join_at(rest[mark..]) { return none }
   Literal {
     kind: :length,
     value: first.value.times(twelve).plus(inches.value),
