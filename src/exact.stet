@@ -66,6 +66,11 @@ pub proof fn equal_below_one(a: Fraction, b: Fraction) {
   claim (a.top < a.bottom) == (b.top < b.bottom)
 }
 
+pub proof fn equal_below(a: Fraction, b: Fraction, limit: Int) {
+  require a.equals(b), a.bottom > 0, b.bottom > 0
+  claim (a.top < limit * a.bottom) == (b.top < limit * b.bottom)
+}
+
 pub proof fn equal_wholeness(a: Fraction, b: Fraction) {
   require a.equals(b)
   claim if a.top % a.bottom == 0 { b.top % b.bottom == 0 } by {

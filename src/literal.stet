@@ -3,7 +3,7 @@
 import big { Integer, Nat, power }
 import scan { Scanner }
 import system
-import ./exact { Fraction, equal_below_one, equal_sum, equal_wholeness }
+import ./exact { Fraction, equal_below, equal_below_one, equal_sum, equal_wholeness }
 import ./notation { inches_per_foot }
 import ./problem { Problem, Span }
 import ./ratio { Ratio }
@@ -196,7 +196,13 @@ fn read_joinable_inches(edit input: Scanner) -> Ratio? {
   claim (succeeds and result is not none) == (spelled is not none)
   claim if succeeds and result is some(given) { has_read(old input, input, spelled, given) }
 
+  spec marked = marked_inches_at(input.rest)
   inches = try read_marked_inches(edit input)
+  proof equal_below(
+    inches.value(),
+    (marked else Amount { value: inches.value(), size: 0 }).value,
+    12,
+  )
   if inches.is_below(inches_per_foot) { inches } else { none }
 }
 

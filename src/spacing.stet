@@ -126,7 +126,12 @@ pub proof fn bar_is_not_division(inches: [u8], top: [u8], bottom: [u8]) {
       == Word { meaning: :operator(:divide), start: at + 2, end: at + 3 }
   }
 
-  prove word_at(line, 0, false) is some(word) and word.end == at + 1
+  spec length = Fraction { top: value_of_digits(inches, 10) }
+  prove literal_at(line) == Literal { kind: :length, value: length, size: at + 1 }
+  prove blank_count(line) == 0 and line[0..] == line
+  prove word_at(line, 0, false) is some(word)
+    and word.end == at + 1
+    and is_literal(word, :length, length)
 }
 
 spec fn is_literal(word: Word, kind: Kind, value: Fraction) -> Bool {

@@ -182,6 +182,7 @@ spec fn ends_number(rest: [u8]) -> Bool { rest.get(0) is not some('0'..='9' | '.
 
 pub proof fn whole_is_one_number(whole: [u8], rest: [u8]) {
   require is_digits(whole), rest.get(0) is none | some('"' | '\'')
+  claim not is_fraction_at(whole + rest)
   claim amount_at(whole + rest)
     == Amount { value: Fraction { top: value_of_digits(whole, 10) }, size: whole.size }
 }
@@ -206,6 +207,7 @@ pub proof fn mixed_number_is_one_number(
   require value_of_digits(top, 10) < value_of_digits(bottom, 10), ends_number(rest)
 
   spec parts = value_of_digits(bottom, 10)
+  claim not is_fraction_at(whole + [joint] + top + "/" + bottom + rest)
   claim amount_at(whole + [joint] + top + "/" + bottom + rest) == Amount {
     value: Fraction {
       top: value_of_digits(whole, 10) * parts + value_of_digits(top, 10),

@@ -22,6 +22,7 @@ proof fn inches_read_back(whole: Int, part: Fraction, shows_zero: Bool) {
   claim amount_at(text + "\"") is some(amount)
     and amount.size == text.size
     and amount.value.equals(Fraction { top: whole }.plus(part))
+  claim if shows_zero { not is_fraction_at(text + "\"") }
 
   if part.top == 0 {
     // This step is kept so that each of the three spellings shows its reason.
@@ -34,7 +35,7 @@ proof fn inches_read_back(whole: Int, part: Fraction, shows_zero: Bool) {
 }
 
 proof fn feet_and_inches(feet: Int, inches: [u8], value: Fraction) {
-  require feet >= 0
+  require feet >= 0, not is_fraction_at(inches + "\"")
   require amount_at(inches + "\"") is some(amount)
     and amount.size == inches.size
     and amount.value.equals(value)
