@@ -3,8 +3,9 @@
 import ./exact { Fraction }
 import ./roof { Function }
 import ./spelling {
-  Literal, blank_count, is_digits, is_number_at, literal_at, fraction_is_one_number,
-  mixed_number_is_one_number, whole_is_one_number,
+  Amount, Literal, blank_count, feet_join_inches, inch_mark_size, is_blanks, is_digits,
+  is_foot_mark, loose_hyphen_is_refused, starts_few_inches, is_number_at, literal_at,
+  fraction_is_one_number, mixed_number_is_one_number, whole_is_one_number,
 }
 import ./value { Kind, Operator }
 
@@ -132,6 +133,42 @@ pub proof fn bar_is_not_division(inches: [u8], top: [u8], bottom: [u8]) {
   prove word_at(line, 0, false) is some(word)
     and word.end == at + 1
     and is_literal(word, :length, length)
+}
+
+// A dimension is never taken for a subtraction. Wherever it starts on a line, and however its
+// hyphen is spaced, either the word there takes in its inches too, or the line is refused.
+pub proof fn dimension_is_not_subtraction(
+  line: [u8],
+  start: Int,
+  follows_value: Bool,
+  feet: [u8],
+  mark: [u8],
+  before: [u8],
+  after: [u8],
+  rest: [u8],
+  inches: Amount,
+) {
+  spec length = Fraction { top: value_of_digits(feet, 10) * 12 }.plus(inches.value)
+
+  require is_digits(feet), is_foot_mark(mark), is_blanks(before), is_blanks(after)
+  require starts_few_inches(rest, inches)
+  require 0 <= start <= line.size, line[start..] == feet + mark + before + "-" + after + rest
+
+  claim if before.size + after.size == 0 {
+    word_at(line, start, follows_value) is some(word)
+      and is_literal(word, :length, length)
+      and line.size - word.end == rest.size - inches.size - inch_mark_size(rest[inches.size..])
+  } else {
+    word_at(line, start, follows_value) is none
+  }
+
+  prove is_number_at(line[start..])
+  if before.size + after.size == 0 {
+    prove line[start..] == feet + mark + ['-'] + rest
+    feet_join_inches(feet, mark, '-', rest, inches)
+  } else {
+    loose_hyphen_is_refused(feet, mark, before, after, rest, inches)
+  }
 }
 
 spec fn is_literal(word: Word, kind: Kind, value: Fraction) -> Bool {

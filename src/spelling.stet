@@ -181,7 +181,7 @@ pub spec fn is_digits(text: [u8]) -> Bool {
 spec fn ends_number(rest: [u8]) -> Bool { rest.get(0) is not some('0'..='9' | '.') }
 
 pub proof fn whole_is_one_number(whole: [u8], rest: [u8]) {
-  require is_digits(whole), rest.get(0) is none | some('"' | '\'')
+  require is_digits(whole), rest.get(0) is none | some('"') or foot_mark_size(rest) > 0
   claim not is_fraction_at(whole + rest)
   claim amount_at(whole + rest)
     == Amount { value: Fraction { top: value_of_digits(whole, 10) }, size: whole.size }
@@ -229,4 +229,83 @@ proof fn digits_end(digits: [u8], rest: [u8]) {
   require is_digits(digits), rest.get(0) is not some('0'..='9')
   claim digit_count(digits + rest) == digits.size
   claim whole_at(digits + rest) == value_of_digits(digits, 10)
+}
+
+pub spec fn is_blanks(text: [u8]) -> Bool {
+  every c in text { c == ' ' or c == '\t' }
+}
+
+pub spec fn is_foot_mark(text: [u8]) -> Bool { text == "'" or text == "’" or text == "′" }
+
+// Whether the text starts with the inches of a dimension, such as 3", 3.5", 3 1/2" or 1/2", which
+// are worth `inches`.
+pub spec fn starts_few_inches(text: [u8], inches: Amount) -> Bool {
+  limit = if is_fraction_at(text) { 1 } else { 12 }
+  amount_at(text) == inches
+    and inch_mark_size(text[inches.size..]) > 0
+    and inches.value.top < limit * inches.value.bottom
+}
+
+// Whatever follows it, 8'-3 1/2" is one length, of the same worth and extent as 8' 3 1/2".
+pub proof fn feet_join_inches(feet: [u8], mark: [u8], joint: u8, rest: [u8], inches: Amount) {
+  require is_digits(feet), is_foot_mark(mark), joint == '-' or joint == ' '
+  require starts_few_inches(rest, inches)
+
+  claim literal_at(feet + mark + [joint] + rest) == Literal {
+    kind: :length,
+    value: Fraction { top: value_of_digits(feet, 10) * 12 }.plus(inches.value),
+    size: feet.size + mark.size + 1 + inches.size + inch_mark_size(rest[inches.size..]),
+  }
+
+  tail = [joint] + rest
+  prove feet + mark + [joint] + rest == feet + (mark + tail)
+  feet_are_read(feet, mark, tail)
+  prove tail[1..] == rest
+  blanks_end([], rest)
+  prove if joint == ' ' { blank_count(tail) == 1 }
+  prove inches_at(tail)
+    == Amount { value: inches.value, size: 1 + inches.size + inch_mark_size(rest[inches.size..]) }
+}
+
+// And with any blanks beside its hyphen, as in 8' - 3 1/2", it's refused.
+pub proof fn loose_hyphen_is_refused(
+  feet: [u8],
+  mark: [u8],
+  before: [u8],
+  after: [u8],
+  rest: [u8],
+  inches: Amount,
+) {
+  require is_digits(feet), is_foot_mark(mark), is_blanks(before), is_blanks(after)
+  require before.size + after.size > 0, starts_few_inches(rest, inches)
+
+  claim literal_at(feet + mark + before + "-" + after + rest) is none
+
+  tail = before + ("-" + (after + rest))
+  prove feet + mark + before + "-" + after + rest == feet + (mark + tail)
+  feet_are_read(feet, mark, tail)
+  blanks_end(before, "-" + (after + rest))
+  blanks_end(after, rest)
+  prove tail[before.size + 1..] == after + rest
+  prove could_join_at(tail)
+  prove inches_at(tail) is some(amount) and amount.size == 0
+}
+
+proof fn feet_are_read(feet: [u8], mark: [u8], tail: [u8]) {
+  spec text = feet + (mark + tail)
+
+  require is_digits(feet), is_foot_mark(mark)
+
+  claim amount_at(text)
+    == Amount { value: Fraction { top: value_of_digits(feet, 10) }, size: feet.size }
+  claim text[feet.size..] == mark + tail and (mark + tail)[mark.size..] == tail
+  claim foot_mark_size(mark + tail) == mark.size and inch_mark_size(mark + tail) == 0
+  claim (mark + tail).get(0) != ':'
+
+  whole_is_one_number(feet, mark + tail)
+}
+
+proof fn blanks_end(blanks: [u8], rest: [u8]) {
+  require is_blanks(blanks), rest.get(0) is not some(' ' | '\t')
+  claim blank_count(blanks + rest) == blanks.size and (blanks + rest)[blanks.size..] == rest
 }
