@@ -162,9 +162,7 @@ pub proof fn dimension_is_not_subtraction(
     word_at(line, start, follows_value) is none
   }
 
-  prove is_number_at(line[start..])
   if before.size + after.size == 0 {
-    prove line[start..] == feet + mark + ['-'] + rest
     feet_join_inches(feet, mark, '-', rest, inches)
   } else {
     loose_hyphen_is_refused(feet, mark, before, after, rest, inches)

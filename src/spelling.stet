@@ -258,7 +258,6 @@ pub proof fn feet_join_inches(feet: [u8], mark: [u8], joint: u8, rest: [u8], inc
   }
 
   tail = [joint] + rest
-  prove feet + mark + [joint] + rest == feet + (mark + tail)
   feet_are_read(feet, mark, tail)
   prove tail[1..] == rest
   blanks_end([], rest)
