@@ -14,6 +14,13 @@ expect_answer() {
 { repeat '1/3" + ' 300000; echo '0"'; } > in
 expect_answer "a long sum" "8333' 4\""
 
+{ repeat "8'-3 1/2\" + " 300000; echo '0"'; } > in
+expect_answer "many dimensions" "2487500' 0\""
+
+# Each of these hyphens has to be looked past, to see whether it could make a dimension.
+{ printf "300001'"; repeat " - 1'" 300000; } > in
+expect_answer "many feet subtracted" "1' 0\""
+
 { repeat '(' 500000; printf '1"'; repeat ')' 500000; } > in
 expect_answer "deep parentheses" '1"'
 
