@@ -17,10 +17,9 @@ None.
 ## Other rules
 - Curly quotes and primes (’ ” ′ ″) count as foot and inch marks. Words such as `ft` and characters such as ½ are refused.
 - Inches after feet need their mark, and the feet have to be whole. Whole goes by value, so `8.0'` and `16/2'` count. Unless a hyphen joins them, the inches may come to 12 or more, so `8' 14"` is 9' 2".
-- A hyphen that touches both the foot mark and the inches joins them, as a space does, when the feet are whole and the inches come to less than 12.
-- A hyphen with a blank on either side is refused wherever taking its blanks out would make one such length. The error points to the hyphen, and shows `8'-3"` and `8' 0" - 3"` whatever the numbers were.
-- The fraction in a mixed number has to be less than 1. So does a fraction that's all of the inches after feet, as in `8' 1/2"` or `8'-1/2"`. The error points to the fraction. Any other fraction may be 1 or more.
-- A `+` with a `-` touching it on its right is refused, outside a comment, since it reads as a tolerance. The error points to the `+`.
+- `8' - 3"`, `8' -3"` and `8'- 3"` get the same error. It points to the hyphen, and shows `8'-3"` and `8' 0" - 3"` whatever the numbers were.
+- The fraction in a mixed number has to be less than 1. Its error points to the fraction, as does the one for `8' 31/2"` or `8'-31/2"`.
+- Any `+` with a `-` touching it on its right is refused outside a comment, even in `3+-2`.
 - No error or example advises a spelling that's refused.
 - A hyphen with a space or an end of the line on each side is never a minus sign, so `- 3` and `2 * - 3` are refused, though `(- 3)` is -3.
 - A pitch's run has to come to 12, as in `6:12`, `6:12.0` or `6:24/2`. Neither a pitch nor a run can be negative, but either can be zero.
