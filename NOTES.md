@@ -1,7 +1,7 @@
 # Notes
 
 ## Open questions about the spec
-None.
+- Is `Rise(6:12, 10')` a call? Capitals don't matter in a name, but `rise` and `slope` are functions "as now", and that used to be in small letters only. I took it as a call, since it can mean nothing else.
 
 ## Rules that must always hold
 1. The hyphen in my mixed number is never taken for subtraction, and my fraction bar is never taken for division.
@@ -12,10 +12,12 @@ None.
 6. Each calculation that I wrote gets an answer or is shown in an error. None goes missing silently.
 7. A dimension such as `8'-3"` is never taken for a subtraction, however its hyphen is spaced. I get that length or an error.
 8. `8'-3 1/2"` is worth exactly what `8' 3 1/2"` is, wherever it stands on the line.
-9. No line that had an answer gets a different one. It keeps its answer or gets an error.
+9. No line that had an answer gets a different one. It keeps its answer or gets an error, and names take no line's answer away.
+10. Splitting a calculation into named steps never changes its answer. A name is worth exactly what its expression was, roots and all, however it printed.
+11. Once a line that sets a name has failed, I get no answer from that name until I set it again, and never one from its older value.
 
 ## Other rules
-- Curly quotes and primes (’ ” ′ ″) count as foot and inch marks. Words such as `ft` and characters such as ½ are refused.
+- Curly quotes and primes (’ ” ′ ″) count as foot and inch marks. Units in words, as in `8 ft`, and characters such as ½ are refused.
 - Inches after feet need their mark, and the feet have to be whole. Whole goes by value, so `8.0'` and `16/2'` count. Unless a hyphen joins them, the inches may come to 12 or more, so `8' 14"` is 9' 2".
 - `8' - 3"`, `8' -3"` and `8'- 3"` get the same error. It points to the hyphen, and shows `8'-3"` and `8' 0" - 3"` whatever the numbers were.
 - The fraction in a mixed number has to be less than 1. Its error points to the fraction, as does the one for `8' 31/2"` or `8'-31/2"`.
@@ -28,5 +30,8 @@ None.
 - A length under a foot prints with no feet. A longer one always shows its whole inches, as in `8' 0"` and `8' 0-1/2"`. One that rounds to zero has no minus sign.
 - Answers go to standard output and errors to standard error. Only one error is reported for a line, and a blank line or a comment prints nothing.
 - A bare CR, a vertical tab, a form feed, U+0085, U+2028 or U+2029 is refused as a stray line break, even in a comment, and ahead of any other error on its line.
-- A FILE of `-` is standard input.
+- What follows a name's `=` is read as if it were a line by itself, so `x =- 3` is refused as `- 3` is.
+- A line's spelling is checked first, then its names and its grammar from left to right, and then its arithmetic. So `wall-2` points to the hyphen even if `wall` hasn't been set, and `8' + 3 + wall` points to `wall`.
+- If setting a name has failed more than once, using it gives the latest of those lines.
+- Standard input is called `<stdin>` in errors. A second `-` reads on from where the first ended, and counts its lines from 1 again.
 - A line with many sums of slopes needn't be any quicker than README.md says.
