@@ -13,28 +13,36 @@ const exit_unreadable_input: u8 = 2
 //   rise(6:12, 10')          (the rise of a 6 in 12 pitch over a run of 10 feet)
 //   slope(6:12, 10')         (its sloping length)
 data Options {
-  file: cli.FileOrDash?,  // the file to read, in place of standard input
+  files: List<cli.FileOrDash>,  // the files to read in order, where - or none is standard input
   // the fraction of an inch that lengths print to
   round_to: Precision = Precision { per_inch: 16 },
 }
 
-Options is cli.Cli { file as "FILE", round_to as "-r --round-to FRACTION" }
+Options is cli.Cli { files as "FILE", round_to as "-r --round-to FRACTION" }
 
 // Returns false if any line was refused.
-fn answer_lines(options: Options) -> Bool {
-  source = if options.file?.file() is some(file) {
-    printf.replace_control_chars(file.text())
-  } else {
-    "<stdin>"
+fn answer_files(options: Options) -> Bool {
+  if options.files.is_empty() { return answer_lines(none, options.round_to) }
+
+  var all_answered = true
+  for file in options.files {
+    if not answer_lines(file.file(), options.round_to) { all_answered = false }
   }
 
+  all_answered
+}
+
+// Reads standard input if there's no file. Returns false if any line was refused.
+fn answer_lines(file: cli.File?, round_to: Precision) -> Bool {
+  source = if file is some(named) { printf.replace_control_chars(named.text()) } else { "<stdin>" }
+
   var line_number = 0, all_answered = true
-  io.reader_or_stdin(options.file?.path()).each_line(bytes => {
+  io.reader_or_stdin(file?.path()).each_line(bytes => {
     line_number += 1
 
     // A byte that isn't UTF-8 becomes U+FFFD, which is refused anywhere but in a comment.
     line = bytes.utf8_lossy()
-    answer = calculator.answer(line, options.round_to.per_inch) catch problem {
+    answer = calculator.answer(line, round_to.per_inch) catch problem {
       place = "{source}:{line_number}:{problem.column(line)}"
       io.print_error("{place}: {problem.message}\n{problem.underline(line)}")
       all_answered = false
@@ -49,7 +57,7 @@ fn answer_lines(options: Options) -> Bool {
 
 fn main() -> u8 {
   options = cli.read<Options>("framecalc") catch e { return cli.report(e) }
-  all_answered = answer_lines(options) catch e {
+  all_answered = answer_files(options) catch e {
     return io.report(exit_unreadable_input, "framecalc: {e}")
   }
 

@@ -94,6 +94,32 @@ test "a missing file exits with 2" with scenarios {
   })
 }
 
+test "several files are read in order, and an error gives its own file and line" with scenarios {
+  with_tool(() => {
+    write_file("first", "1\n2")
+    write_file("second", "\u{feff}3\n4 +\n")
+    expect run_command("first - first -", input: "5") == CommandResult { stdout: "1\n2\n5\n1\n2\n" }
+    expect run_command("first second - first", input: "*") == CommandResult {
+      exit_code: 1,
+      stdout: "1\n2\n3\n1\n2\n",
+      stderr: "second:2:4: expected a value, but the line ends\n  4 +\n     ^\n"
+        + "<stdin>:1:1: expected a value here\n  *\n  ^\n",
+    }
+  })
+}
+
+test "a file that can't be read stops the run there" with scenarios {
+  with_tool(() => {
+    write_file("first", "1\n*\n")
+    expect run_command("first x cuts -", input: "2") == CommandResult {
+      exit_code: 2,
+      stdout: "1\n",
+      stderr: "first:2:1: expected a value here\n  *\n  ^\n"
+        + "framecalc: \"x\": no such file or folder\n",
+    }
+  })
+}
+
 test "a reader that goes away ends the tool with 141" with scenarios {
   with_tool(() => {
     process = start_command("cuts")

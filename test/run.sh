@@ -38,5 +38,22 @@ diff expected out
 expect_exit 2 "$PROGRAM" missing
 expect_text err 'no such file or folder'
 
+# A file that can't be read stops the run, after the answers before it.
+echo 1 > one
+mkdir folder
+for unreadable in missing missing/file one/file folder; do
+  expect_exit 2 "$PROGRAM" one "$unreadable" one
+  diff one out
+  expect_text err "$unreadable"
+done
+
+# Standard input is only read once, whether it's a file or a pipe.
+echo 2 > two
+printf '2\n1\n' > expected
+expect_exit 0 "$PROGRAM" - one - < two
+diff expected out
+expect_exit 0 sh -c 'echo 2 | "$PROGRAM" - one -'
+diff expected out
+
 expect_exit 0 "$PROGRAM" --help
 expect_text out usage
