@@ -1,5 +1,6 @@
 // Works out one line, from its text to its printed answer.
 import ./lexer
+import ./names { Names }
 import ./notation { spells_length }
 import ./parser { Action, Step }
 import ./problem { Problem, Span }
@@ -15,16 +16,34 @@ spec fn spans_lines(text: Str) -> Bool {
 }
 
 // Returns none for a line that's blank or only a comment. A length is rounded to 1/per_inch.
-pub fn answer(line: Str, per_inch: Parts) -> Text? {
+pub fn answer(line: Str, edit names: Names, per_inch: Parts) -> Text? {
   // One answer never stands for several lines, so no calculation goes missing without an error.
   claim if spans_lines(line) { fails }
 
-  if find_line_break(line) is some(span) { fail Problem { span, message: stray_line_break } }
+  refuse_line_break(line)
+  target = lexer.find_target(line) else return answer_text(try value_of(line, names), per_inch)
+  value = value_after(line, target.end, names)
+  text = "{target.name} = {answer_text(value, per_inch)}"
+  names.set(target.name, value)
+  text
+}
 
-  tokens = lexer.tokenize(line)
+// Works out what follows a name's =, which ends at `start`, as if it were a line by itself.
+fn value_after(line: Str, start: Size, names: Names) -> Value {
+  value = value_of(line[start..], names) catch problem { fail problem.moved_by(start) }
+  value else fail Problem { span: Span { start, end: start }, message: parser.ends_early }
+}
+
+// Returns none if the text is blank or only a comment.
+fn value_of(expression: Str, names: Names) -> Value? {
+  tokens = lexer.tokenize(expression)
   if tokens.is_empty() { return none }
 
-  answer_text(evaluate(parser.parse(tokens)), per_inch)
+  evaluate(parser.parse(tokens, names))
+}
+
+fn refuse_line_break(line: Str) {
+  if find_line_break(line) is some(span) { fail Problem { span, message: stray_line_break } }
 }
 
 fn find_line_break(text: Str) -> Span? {

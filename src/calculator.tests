@@ -1,6 +1,8 @@
+import ./helpers { answer_alone }
+
 // Returns the answer, or the part of the line that was refused and why.
 fn outcome(line: Str, per_inch: Parts = 16) -> Text {
-  text = answer(line, per_inch) catch problem {
+  text = answer_alone(line, per_inch) catch problem {
     return "[{line[problem.span.start..problem.span.end]}] {problem.message}"
   }
 
@@ -160,13 +162,13 @@ test "a bad argument is pointed to" {
 
 test "a malformed call is refused" {
   usage = "rise takes a pitch and a run, as in rise(6:12, 10')"
-  expect outcome("rise 6:12") == "[rise] {usage}"
+  expect outcome("rise 6:12") == "[rise] rise hasn't been set, and the function {usage}"
   expect outcome("rise(6:12)") == "[)] {usage}"
   expect outcome(`rise(6:12, 1,000")`) == "[,] {usage}"
   expect outcome("rise(6:12, )") == "[)] expected a value here"
   expect outcome("rise(6:12, 1'") == "[rise(] this parenthesis is never closed"
   expect outcome(each("1,000", "rise((6:12, 1'))")).starts_with("[,] a comma only goes between")
-  expect outcome("8ft").starts_with("[ft] unknown word")
+  expect outcome("8ft").starts_with("[ft] expected +, -, * or / before this name")
 }
 
 test "an error points to the same spot later in a line" {
@@ -267,14 +269,14 @@ test "a comment may hold anything else" {
 
 const pieces: List<Text> = [
   "0", "3", "1/2", ".", "'", "\"", "”", ":12", ":", " ", "-", "/", " - ", " / ", "+", "*", "(", ")",
-  ",", "slope(6:12,", "rise", "#",
+  ",", "slope(6:12,", "rise", "#", "n", "=",
 ]
 
 test "any jumble gets an answer, or an error that points into it" (choices: List<u8>) {
   var line = ""
   for choice in choices {
     line += pieces[choice % pieces.size]
-    _ = answer(line, 16) catch problem {
+    _ = answer_alone(line, 16) catch problem {
       expect problem.span.start <= problem.span.end <= line.size
       expect problem.underline(line).ends_with("^")
     }

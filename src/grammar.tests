@@ -1,6 +1,6 @@
 // Holds the calculator to a plain recursive parser on lines that may be wrong in any way. They have
 // to agree on whether a line gets an answer, and on the spot that its error points to.
-import ./calculator
+import ./helpers { answer_alone }
 
 table Piece       | text: Str {
   number          | "2"
@@ -109,7 +109,7 @@ fn written(pieces: [Piece]) -> Text { pieces.map(piece => piece.text).join(" ") 
 fn offset(pieces: [Piece], at: Size) -> Int { pieces[..at].sum(piece => piece.text.size + 1) }
 
 fn outcome(line: Str) -> Text {
-  answer = calculator.answer(line, 16) catch problem { return "error at {problem.span.start}" }
+  answer = answer_alone(line, 16) catch problem { return "error at {problem.span.start}" }
   text = answer else return "no answer"
   if text.ends_with("\"") { "length" } else if text.ends_with(":12") { "pitch" } else { "number" }
 }

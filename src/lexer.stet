@@ -1,13 +1,14 @@
 // Splits a line into tokens. This is where spacing settles what a hyphen or a slash means.
 import scan { Scanner }
-import ./literal { blanks, has_moved, is_worth, problem_since, skip_blanks }
+import ./literal { after_blanks, blanks, has_moved, is_worth, problem_since, skip_blanks }
 import ./problem { Span }
 import ./roof { Function }
-import ./spacing { Meaning, Word, letter_count, word_at, words_from, words_of }
+import ./spacing { Meaning, Word, name_size, word_at, words_from, words_of }
 import ./value { Operator, Value }
 
 pub type Symbol =
   | literal(Value)
+  | name(Text)
   | operator(Operator)
   | minus_sign
   | open(Function?)  // An opening parenthesis, along with any function's name before it.
@@ -16,10 +17,10 @@ pub type Symbol =
 
 pub data Token { symbol: Symbol, span: Span }
 
-const letters = ascii_set_where(c => c is 'a'..='z' | 'A'..='Z')
+// The start of a line that sets a name. `end` is just past the =.
+pub data Target { name: Str, end: Size }
 
-const unknown_word =
-  `unknown word: write lengths like 8' 3" and pitches like 6:12, or use rise or slope`
+const name_bytes = ascii_set_where(c => c is 'a'..='z' | 'A'..='Z' | '0'..='9' | '_')
 
 // Whether there's a space, a tab or an end of the line on both sides of the span.
 pub spec fn stands_apart(line: [u8], span: Span) -> Bool {
@@ -30,6 +31,7 @@ pub spec fn stands_apart(line: [u8], span: Span) -> Bool {
 pub spec fn means(symbol: Symbol, meaning: Meaning) -> Bool {
   match symbol {
     :literal(value) => meaning is :literal(spelled) and is_worth(value, spelled)
+    :name(name) => meaning is :name(spelled) and spelled == name.bytes
     :operator(operator) => meaning == :operator(operator)
     :minus_sign => meaning is :minus_sign
     :open(function) => meaning == :open(function)
@@ -48,6 +50,16 @@ pub spec fn are_words(tokens: [Token], words: [Word]) -> Bool {
 
 spec fn is_scanning(input: Scanner, line: [u8]) -> Bool {
   input.text == line and input.rest == line[input.offset()..]
+}
+
+// Returns none unless the line starts with a name and an =. What follows them doesn't matter.
+pub fn find_target(line: Str) -> Target? {
+  var input = scan.new(line)
+  skip_blanks(edit input)
+  name = eat_name(edit input)
+  skip_blanks(edit input)
+  if name.is_empty() or not input.eat("=") { return none }
+  Target { name, end: input.offset() }
 }
 
 // Stops at the end of the line, or at a comment.
@@ -79,7 +91,7 @@ pub fn tokenize(line: Str) -> List<Token> {
     invariant match words_from(
       line,
       input.offset(),
-      done.last()?.meaning is some(:literal(_) | :close),
+      done.last()?.meaning is some(:literal(_) | :name(_) | :close),
     ) {
       some(rest) => words_of(line) == done + rest
       none => words_of(line) is none
@@ -89,7 +101,7 @@ pub fn tokenize(line: Str) -> List<Token> {
     if input.is_at_end() or input.rest.starts_with("#") { return tokens }
 
     start = input.offset()
-    follows_value = tokens.last()?.symbol is some(:literal(_) | :close)
+    follows_value = tokens.last()?.symbol is some(:literal(_) | :name(_) | :close)
     symbol = read_symbol(edit input, follows_value)
     span = Span { start, end: input.offset() }
     tokens.push(Token { symbol, span })
@@ -112,12 +124,12 @@ fn read_symbol(edit input: Scanner, follows_value: Bool) -> Symbol {
   if literal.starts_literal(input.rest) { return :literal(literal.read(edit input)) }
 
   start = input.offset()
-  word = eat_letters(edit input)
-  if not word.is_empty() {
-    function = Function.from_name(word) else fail problem_since(input, start, unknown_word)
-    missing_parenthesis = problem_since(input, start, function.usage())
+  name = eat_name(edit input)
+  if not name.is_empty() {
+    function = Function.from_name(name.lower_ascii()) else return :name(name)
+    if not after_blanks(input.rest).starts_with("(") { return :name(name) }
     skip_blanks(edit input)
-    if not input.eat("(") { fail missing_parenthesis }
+    _ = input.eat("(")
     return :open(function)
   }
 
@@ -136,12 +148,14 @@ fn read_symbol(edit input: Scanner, follows_value: Bool) -> Symbol {
   }
 }
 
-fn eat_letters(edit input: Scanner) -> Str {
+// Returns an empty text if no name comes next.
+fn eat_name(edit input: Scanner) -> Str {
   from input
-  spec count = letter_count((old input).rest)
+  spec count = name_size((old input).rest)
   claim has_moved(old input, input, count) and result == (old input).rest.bytes[..count]
 
-  input.eat_while(letters)
+  if input.peek_byte() is not some('a'..='z' | 'A'..='Z') { return "" }
+  input.eat_while(name_bytes)
 }
 
 fn is_gap(line: Str, at: Int) -> Bool {
@@ -155,6 +169,7 @@ fn complaint_about(character: Char) -> Text {
     '/' =>
       "this slash is ambiguous: put a space on each side to divide, or write a fraction like 3/4"
     '+' => `+- reads as a tolerance: leave it out, or add a negative value as in 8' + -1/8"`
+    '=' => "an = only goes after one name at the start of a line, as in run = 12'"
     ':' => "a pitch is written with no spaces or marks, like 6:12"
     _ if literal.is_unit_mark("{character}") =>
       "a foot or inch mark goes right after its number, as in 8' 3\""

@@ -317,7 +317,7 @@ fn starts_fraction(text: Str) -> Bool {
 
 fn starts_with_digit(text: Str) -> Bool { text.get(0) is some('0'..='9') }
 
-fn after_blanks(text: Str) -> Str {
+pub fn after_blanks(text: Str) -> Str {
   claim result == text.bytes[blank_count(text)..]
 
   text[text.skip(0, blanks)..]

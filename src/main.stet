@@ -3,6 +3,7 @@ import cli
 import io
 import printf
 import ./calculator
+import ./names { Names }
 import ./precision { Precision }
 
 const exit_refused_line: u8 = 1
@@ -22,18 +23,19 @@ Options is cli.Cli { files as "FILE", round_to as "-r --round-to FRACTION" }
 
 // Returns false if any line was refused.
 fn answer_files(options: Options) -> Bool {
-  if options.files.is_empty() { return answer_lines(none, options.round_to) }
+  var names = Names()
+  if options.files.is_empty() { return answer_lines(none, edit names, options.round_to) }
 
   var all_answered = true
   for file in options.files {
-    if not answer_lines(file.file(), options.round_to) { all_answered = false }
+    if not answer_lines(file.file(), edit names, options.round_to) { all_answered = false }
   }
 
   all_answered
 }
 
 // Reads standard input if there's no file. Returns false if any line was refused.
-fn answer_lines(file: cli.File?, round_to: Precision) -> Bool {
+fn answer_lines(file: cli.File?, edit names: Names, round_to: Precision) -> Bool {
   source = if file is some(named) { printf.replace_control_chars(named.text()) } else { "<stdin>" }
 
   var line_number = 0, all_answered = true
@@ -42,7 +44,7 @@ fn answer_lines(file: cli.File?, round_to: Precision) -> Bool {
 
     // A byte that isn't UTF-8 becomes U+FFFD, which is refused anywhere but in a comment.
     line = bytes.utf8_lossy()
-    answer = calculator.answer(line, round_to.per_inch) catch problem {
+    answer = calculator.answer(line, edit names, round_to.per_inch) catch problem {
       place = "{source}:{line_number}:{problem.column(line)}"
       io.print_error("{place}: {problem.message}\n{problem.underline(line)}")
       all_answered = false

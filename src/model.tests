@@ -2,7 +2,7 @@
 // expression is built twice: as text, and as a long decimal.
 import big { Integer }
 import random { Rng }
-import ./calculator
+import ./helpers { answer_alone }
 import ./long_decimal { Number }
 import ./problem { Problem, Span }
 
@@ -86,7 +86,7 @@ fn Expression.minus(self, other: Expression) -> Expression {
   if not (@ends_with_whole_feet and right.starts_with_few_inches) { return difference }
 
   hyphen = Span { start: @text.size + 1, end: @text.size + 2 }
-  expect calculator.answer(difference.text, 1) fails Problem { span, .. } and span == hyphen
+  expect answer_alone(difference.text, 1) fails Problem { span, .. } and span == hyphen
   Expression { ..difference, text: "{@text} 0\" - {right.text}" }
 }
 
@@ -107,7 +107,7 @@ fn Expression.negated(self) -> Expression {
 fn Expression.over(self, divisor: Expression) -> Expression? {
   (left, right) = (@operand(:product), divisor.operand(:whole))
   if divisor.value.sign() == 0 {
-    expect calculator.answer("{left.text} / {right.text}", 1) fails Problem {
+    expect answer_alone("{left.text} / {right.text}", 1) fails Problem {
       message: "can't divide by zero",
       ..,
     }
@@ -124,7 +124,7 @@ type Side = rise | slope
 fn Side.of(self, pitch: Expression, run: Expression) -> Expression? {
   text = "{@name}({pitch.text}:12, {run.text})"
   if run.value.sign() < 0 {
-    expect calculator.answer(text, 1) fails Problem { message: "a run can't be negative", .. }
+    expect answer_alone(text, 1) fails Problem { message: "a run can't be negative", .. }
     return none
   }
 
@@ -152,11 +152,11 @@ fn tape_reading(marks: Integer, per_inch: Int) -> Text {
 
 fn expect_length(length: Expression, per_inch: Int) {
   expected = tape_reading(length.value.nearest(per_inch), per_inch)
-  answer = calculator.answer(length.text, per_inch) else "no answer"
+  answer = answer_alone(length.text, per_inch) else "no answer"
   expect "{length.text} = {answer}" == "{length.text} = {expected}"
 
   // An answer can be typed back in.
-  expect calculator.answer(expected, per_inch) == expected
+  expect answer_alone(expected, per_inch) == expected
 }
 
 type Step =
@@ -311,7 +311,7 @@ fn Builder.number(edit self, depth: Int) -> Expression {
 
 // A number prints exactly, or else to six places after "about", which takes a root.
 fn expect_number(number: Expression) {
-  answer = calculator.answer(number.text, 1) else "no answer"
+  answer = answer_alone(number.text, 1) else "no answer"
   sign = if number.value.sign() < 0 { "-" } else { "" }
   if answer.starts_with("about") {
     expected = "about {sign}{decimal_text(number.value.nearest(1_000_000).abs(), 6)}"
@@ -408,10 +408,10 @@ test "roots that cancel leave an exact tie, and an exact number" (seed: u64) {
   n = builder.number(2)
   half = Expression { text: `1/2"`, value: Number(1, 2) }
   zero = a.plus(b).times(n).minus(n.times(b)).minus(a.times(n))
-  expect calculator.answer(half.plus(zero).text, 1) == `1"`
-  expect calculator.answer(zero.minus(half).text, 1) == `-1"`
+  expect answer_alone(half.plus(zero).text, 1) == `1"`
+  expect answer_alone(zero.minus(half).text, 1) == `-1"`
   expect a.over(zero) is none
   if a.times(n).over(n.times(a).plus(a.times(n))) is some(ratio) {
-    expect calculator.answer(ratio.text, 1) == "1/2"
+    expect answer_alone(ratio.text, 1) == "1/2"
   }
 }

@@ -1,9 +1,12 @@
 // Puts a line's tokens in the order in which they're worked out. This is the shunting-yard
 // algorithm, which needs no recursion, so parentheses can nest to any depth.
 import ./lexer { Token }
+import ./names { Names }
 import ./problem { Problem, Span }
 import ./roof { Function }
 import ./value { Operator, Value }
+
+pub const ends_early = "expected a value, but the line ends"
 
 // What to do to a stack of values.
 pub type Action = push(Value) | negate | apply(Operator) | call(Call)
@@ -25,18 +28,18 @@ type Parser {
   needs_value: Bool = true,
 }
 
-// Returns steps that leave exactly one value on the stack.
-pub fn parse(tokens: [Token]) -> List<Step> {
+// Returns steps that leave exactly one value on the stack. A name is replaced by its value.
+pub fn parse(tokens: [Token], names: Names) -> List<Step> {
   require not tokens.is_empty()
 
   var parser = Parser { tokens }
   for at in 0..tokens.size {
-    if parser.needs_value { parser.before_value(at) } else { parser.after_value(at) }
+    if parser.needs_value { parser.before_value(at, names) } else { parser.after_value(at) }
   }
 
   if parser.needs_value {
     end = tokens[tokens.size - 1].span.end
-    fail Problem { span: Span { start: end, end }, message: "expected a value, but the line ends" }
+    fail Problem { span: Span { start: end, end }, message: ends_early }
   }
 
   if parser.groups.last() is some(group) {
@@ -47,10 +50,15 @@ pub fn parse(tokens: [Token]) -> List<Step> {
   parser.steps
 }
 
-fn Parser.before_value(edit self, at: Size) {
+fn Parser.before_value(edit self, at: Size, names: Names) {
   span = @tokens[at].span
   match @tokens[at].symbol {
     :literal(value) => {
+      @steps.push(Step { action: :push(value), span })
+      @needs_value = false
+    }
+    :name(name) => {
+      value = names.get(name) catch reason { fail Problem { span, message: reason.message(name) } }
       @steps.push(Step { action: :push(value), span })
       @needs_value = false
     }
@@ -75,6 +83,10 @@ fn Parser.after_value(edit self, at: Size) {
     }
     :comma => @start_run(at)
     :close => @close_group(at)
+    :name(_) => fail Problem {
+      span,
+      message: `expected +, -, * or / before this name: lengths are written like 8' 3"`,
+    }
     :literal(_) | :minus_sign | :open(_) => fail Problem {
       span,
       message: "expected +, -, * or / before this",

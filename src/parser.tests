@@ -1,6 +1,6 @@
 // Returns the text of each step in order, or where the line was refused and why.
 fn postfix(line: Str) -> Text {
-  steps = parse(lexer.tokenize(line)) catch problem {
+  steps = parse(lexer.tokenize(line), Names()) catch problem {
     return "{problem.span.start}: {problem.message}"
   }
 

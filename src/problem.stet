@@ -7,6 +7,11 @@ pub data Span { start: Size, end: Size }
 
 pub data Problem { span: Span, message: Text }
 
+// Turns a problem with the part of a line from `start` on into one with the whole line.
+pub fn Problem.moved_by(self, start: Size) -> Problem {
+  Problem { span: Span { start: start + @span.start, end: start + @span.end }, message: @message }
+}
+
 // Returns the column where the problem starts, counting characters from 1.
 pub fn Problem.column(self, line: Str) -> Int {
   require @span.start <= line.size

@@ -11,6 +11,7 @@ import ./value { Kind, Operator }
 
 pub spec type Meaning =
   | literal(Literal)
+  | name([u8])
   | operator(Operator)
   | minus_sign
   | open(Function?)
@@ -21,10 +22,12 @@ pub spec data Word { meaning: Meaning, start: Int, end: Int }
 
 spec fn is_blank_at(line: [u8], at: Int) -> Bool { line.get(at) is none | some(' ' | '\t') }
 
-pub spec fn letter_count(text: [u8]) -> Int {
+// The size of the name that the text starts with, or 0 if there's none.
+pub spec fn name_size(text: [u8]) -> Int {
   claim 0 <= result <= text.size
 
-  text.find_where(c => c is not 'a'..='z' | 'A'..='Z') else text.size
+  if text.get(0) is not some('a'..='z' | 'A'..='Z') { return 0 }
+  text.find_where(c => c is not 'a'..='z' | 'A'..='Z' | '0'..='9' | '_') else text.size
 }
 
 spec fn sign_at(line: [u8], at: Int, follows_value: Bool) -> Meaning? {
@@ -53,15 +56,18 @@ pub spec fn word_at(line: [u8], start: Int, follows_value: Bool) -> Word? {
     return Word { meaning: :literal(literal), start, end: start + literal.size }
   }
 
-  name = text[..letter_count(text)]
+  name = text[..name_size(text)]
   if name.size == 0 {
     return Word { meaning: try sign_at(line, start, follows_value), start, end: start + 1 }
   }
 
-  if name != "rise" and name != "slope" { return none }
+  small = name.lower_ascii()
   parenthesis = name.size + blank_count(text[name.size..])
-  if text.get(parenthesis) != '(' { return none }
-  function: Function = if name == "rise" { :rise } else { :slope }
+  if (small != "rise" and small != "slope") or text.get(parenthesis) != '(' {
+    return Word { meaning: :name(name), start, end: start + name.size }
+  }
+
+  function: Function = if small == "rise" { :rise } else { :slope }
   Word { meaning: :open(function), start, end: start + parenthesis + 1 }
 }
 
@@ -73,7 +79,7 @@ pub spec fn words_from(line: [u8], at: Int, follows_value: Bool) -> [Word]? {
   start = at + blank_count(line[at..])
   if line.get(start) is none | some('#') { return [] }
   word = try word_at(line, start, follows_value)
-  [word] + try words_from(line, word.end, word.meaning is :literal(_) | :close)
+  [word] + try words_from(line, word.end, word.meaning is :literal(_) | :name(_) | :close)
 }
 
 pub spec fn words_of(line: [u8]) -> [Word]? { words_from(line, 0, false) }

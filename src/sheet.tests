@@ -1,0 +1,127 @@
+// Tests sheets of several lines, which set names and use them.
+import ./calculator
+import ./names { Names }
+import ./ratio { Parts }
+
+// Returns each line's answer, or the part of it that was refused and why.
+fn outcomes(lines: [Text], per_inch: Parts = 16) -> List<Text> {
+  var names = Names()
+  lines.map(line => {
+    text = calculator.answer(line, edit names, per_inch) catch problem {
+      return "[{line[problem.span.start..problem.span.end]}] {problem.message}"
+    }
+
+    text else "no answer"
+  })
+}
+
+// Returns the outcome of a line that comes after these four.
+fn outcome(line: Str) -> Text {
+  outcomes(["wall = 8'", `plate = 3"`, "n = 2", "ft = 1'", line])[4]
+}
+
+test "setting a name prints it as it was typed, and its answer" {
+  expect outcome(each("a=1'", " \ta \t= \t1'", "a = 1' # b = 2")) == `a = 1' 0"`
+  expect outcome("Top_Plate2 = 2 / 4") == "Top_Plate2 = 1/2"
+  expect outcome("pitch = 7:12") == "pitch = 7:12"
+  expect outcome("drop=-wall") == `drop = -8' 0"`
+  expect outcome(each("wall", "WALL", " (Wall) # = 9'")) == `8' 0"`
+  expect outcome("# wall = 9'") == "no answer"
+}
+
+test "a name keeps its exact value, however it printed" {
+  expect outcomes([`riser = 8' 11" / 14`, "14 * riser"], 8) == [`riser = 7-5/8"`, `8' 11"`]
+  expect outcomes([`hair = 1/64"`, "64 * hair", `1" / hair`], 8) == [`hair = 0"`, `1"`, "64"]
+  expect outcomes(
+    [
+      "factor = slope(6:12, 1') / 1'",
+      "factor * factor",
+      `factor * factor * 1/20"`,
+      "nothing = factor * factor - 5/4",
+      "1' / nothing",
+    ],
+    8,
+  ) == ["factor = about 1.118034", "1-1/4", `1/8"`, "nothing = 0", "[/] can't divide by zero"]
+}
+
+test "a name stands where a value in parentheses could" {
+  expect outcome(each(`wall - 3"`, "8' - plate", "wall - plate")) == `7' 9"`
+  expect outcome("WALL / 3/4") == `10' 8"`
+  expect outcome(each("wall+PLATE", "plate*n+wall + -plate")) == `8' 3"`
+  expect outcomes([`both = 8' 3"`, "drop=-both", "2*-drop"])[2] == `16' 6"`
+  expect outcome("wall + n") == "[+] can't add a number to a length"
+  expect outcomes(["pitch = 6:12", "-pitch"])[1] == "[-] a pitch can't be negative"
+}
+
+test "a name never becomes part of a number, a length or a pitch" {
+  expect outcome(each("2n", "2 n", "1/2n", "1.5n", "wall n")).starts_with("[n] expected +, -, *")
+  expect outcome("8' plate").starts_with("[plate] expected +, -, *")
+  expect outcome("8 ft").starts_with("[ft] expected +, -, *")
+  expect outcome("n 1/2").starts_with("[1/2] expected +, -, *")
+  expect outcome("n.5").starts_with("[.5] expected +, -, *")
+  expect outcome(`wall 3"`).starts_with(`[3"] expected +, -, *`)
+  expect outcome("n(2)").starts_with("[(] expected +, -, *")
+  expect outcome(`n"`).starts_with(`["] a foot or inch mark`)
+  expect outcome("n'").starts_with("['] a foot or inch mark")
+  expect outcome("n:12").starts_with("[:] a pitch is written")
+  expect outcome("6:n").starts_with("[6:] a pitch is inches of rise")
+}
+
+test "a hyphen or a slash that touches a name is ambiguous" {
+  expect outcome(each("wall-2", `wall-3"`, "n-1/2", "n -2", "n- 2", "8'-plate", "3-n", "unset-2"))
+    .starts_with("[-] this hyphen is ambiguous")
+  expect outcome(each("wall/2", "1/n", "n /2", "n/ 2", "rise/2"))
+    .starts_with("[/] this slash is ambiguous")
+}
+
+test "a name that hasn't been set is pointed to" {
+  expect outcome(each("wal", "0 * wal", "a = wal", "wal = wal", "wal(2)", "8' + 3 + wal"))
+    == "[wal] wal hasn't been set"
+  expect outcome("wall2") == "[wall2] wall2 hasn't been set"
+}
+
+test "a name is spelled in ASCII, and starts with a letter" {
+  expect outcome("_a = 1") == "[_] unexpected character _"
+  expect outcome("façade = 1") == "[ç] unexpected character U+00E7"
+}
+
+test "an = anywhere else is refused" {
+  line =
+    each("= 1", "1 = 1", "2x4 = 1", "wall 2 = 9'", "wall + ft =", "(a) = 1", "a == 1", "a = b = 1")
+  expect outcome(line).starts_with("[=] an = only goes after one name")
+}
+
+test "what follows the = is read as a line by itself" {
+  line = each(`8' - 3"`, "8’ + 3", "- 3", "rise(6:12, n)", "(1", "1 +", "1 # a\rb")
+  expect outcome(line).starts_with("[")
+  expect outcome(each("a = {line}", "a={line}")) == outcome(line)
+  expect outcome(each("a =", "a = # none")) == "[] expected a value, but the line ends"
+}
+
+test "rise and slope are functions just where a parenthesis follows" {
+  expect outcomes(["slope = 5:12", "rise = rise(Slope, 12')", "slope (slope, 12')", "rise + rise"])
+    == ["slope = 5:12", `rise = 5' 0"`, `13' 0"`, `10' 0"`]
+  expect outcome(each("Rise(6:12, wall)", "RISE\t(6:12, wall)")) == `4' 0"`
+  expect outcome("rise2(6:12, wall)") == "[rise2] rise2 hasn't been set"
+}
+
+test "a name can be set again to any kind, and earlier results stay as they were" {
+  expect outcomes([
+    `stud = 92-5/8"`,
+    "total = 2 * stud",
+    `STUD = 104-5/8"`,
+    "total",
+    "total = total + stud",
+    "total = total / 1'",
+    "total + 1",
+  ])
+    == [
+      `stud = 7' 8-5/8"`,
+      `total = 15' 5-1/4"`,
+      `STUD = 8' 8-5/8"`,
+      `15' 5-1/4"`,
+      `total = 24' 1-7/8"`,
+      "total = 24-5/32",
+      "25-5/32",
+    ]
+}
