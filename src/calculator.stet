@@ -3,7 +3,7 @@ import ./lexer
 import ./names { Names }
 import ./notation { spells_length }
 import ./parser { Action, Step }
-import ./problem { Problem, Span }
+import ./problem { Place, Problem, Span }
 import ./ratio { Parts, Ratio }
 import ./real { Real }
 import ./value { Refusal, Value, pitch_run }
@@ -16,20 +16,28 @@ spec fn spans_lines(text: Str) -> Bool {
 }
 
 // Returns none for a line that's blank or only a comment. A length is rounded to 1/per_inch.
-pub fn answer(line: Str, edit names: Names, per_inch: Parts) -> Text? {
+pub fn answer(line: Str, place: Place, edit names: Names, per_inch: Parts) -> Text? {
   // One answer never stands for several lines, so no calculation goes missing without an error.
   claim if spans_lines(line) { fails }
 
-  refuse_line_break(line)
-  target = lexer.find_target(line) else return answer_text(try value_of(line, names), per_inch)
-  value = value_after(line, target.end, names)
+  target = lexer.find_target(line) else {
+    refuse_line_break(line)
+    return answer_text(try value_of(line, names), per_inch)
+  }
+
+  value = value_after(line, target.end, names) catch problem {
+    names.set(target.name, :failed(place))
+    fail problem
+  }
+
   text = "{target.name} = {answer_text(value, per_inch)}"
-  names.set(target.name, value)
+  names.set(target.name, :value(value))
   text
 }
 
 // Works out what follows a name's =, which ends at `start`, as if it were a line by itself.
 fn value_after(line: Str, start: Size, names: Names) -> Value {
+  refuse_line_break(line)
   value = value_of(line[start..], names) catch problem { fail problem.moved_by(start) }
   value else fail Problem { span: Span { start, end: start }, message: parser.ends_early }
 }

@@ -5,6 +5,7 @@ import printf
 import ./calculator
 import ./names { Names }
 import ./precision { Precision }
+import ./problem { Place }
 
 const exit_refused_line: u8 = 1
 const exit_unreadable_input: u8 = 2
@@ -38,15 +39,15 @@ fn answer_files(options: Options) -> Bool {
 fn answer_lines(file: cli.File?, edit names: Names, round_to: Precision) -> Bool {
   source = if file is some(named) { printf.replace_control_chars(named.text()) } else { "<stdin>" }
 
-  var line_number = 0, all_answered = true
+  var place = Place { file: source, line: 0 }, all_answered = true
   io.reader_or_stdin(file?.path()).each_line(bytes => {
-    line_number += 1
+    place.line += 1
 
     // A byte that isn't UTF-8 becomes U+FFFD, which is refused anywhere but in a comment.
     line = bytes.utf8_lossy()
-    answer = calculator.answer(line, edit names, round_to.per_inch) catch problem {
-      place = "{source}:{line_number}:{problem.column(line)}"
-      io.print_error("{place}: {problem.message}\n{problem.underline(line)}")
+    answer = calculator.answer(line, place, edit names, round_to.per_inch) catch problem {
+      spot = "{place.text()}:{problem.column(line)}"
+      io.print_error("{spot}: {problem.message}\n{problem.underline(line)}")
       all_answered = false
       return
     }

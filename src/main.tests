@@ -120,6 +120,57 @@ test "a file that can't be read stops the run there" with scenarios {
   })
 }
 
+const gable = "run = span / 2\nrafter = slope(pitch, run)\n"
+
+test "names carry over from file to file, and so do their failures" with scenarios {
+  with_tool(() => {
+    write_file("house.txt", "pitch = 5:12\nspan = 24'")
+    write_file("gable.txt", gable)
+    write_file("garage.txt", "# Garage\nspan = 20' 6\n")
+    expect run_command(
+      "house.txt gable.txt garage.txt gable.txt - gable.txt",
+      input: "span = 12'\n",
+    )
+      == CommandResult {
+        exit_code: 1,
+        stdout: """
+          pitch = 5:12
+          span = 24' 0"
+          run = 12' 0"
+          rafter = 13' 0"
+          span = 12' 0"
+          run = 6' 0"
+          rafter = 6' 6"
+
+          """,
+        stderr: """
+          garage.txt:2:12: a number after feet needs an inch mark, as in 8' 3"
+            span = 20' 6
+                       ^
+          gable.txt:1:7: span has no value, because setting it failed at garage.txt:2
+            run = span / 2
+                  ^^^^
+          gable.txt:2:23: run has no value, because setting it failed at gable.txt:1
+            rafter = slope(pitch, run)
+                                  ^^^
+
+          """,
+      }
+  })
+}
+
+test "a missing garage isn't cut to the house's span" with scenarios {
+  with_tool(() => {
+    write_file("house.txt", "pitch = 9:12\nspan = 24'\n")
+    write_file("gable.txt", gable)
+    expect run_command("house.txt gable.txt garage.txt gable.txt") == CommandResult {
+      exit_code: 2,
+      stdout: "pitch = 9:12\nspan = 24' 0\"\nrun = 12' 0\"\nrafter = 15' 0\"\n",
+      stderr: "framecalc: \"garage.txt\": no such file or folder\n",
+    }
+  })
+}
+
 test "a reader that goes away ends the tool with 141" with scenarios {
   with_tool(() => {
     process = start_command("cuts")

@@ -7,6 +7,11 @@ pub data Span { start: Size, end: Size }
 
 pub data Problem { span: Span, message: Text }
 
+// A line of a file, counting from 1.
+pub data Place { file: Text, line: Int }
+
+pub fn Place.text(self) -> Text { "{@file}:{@line}" }
+
 // Turns a problem with the part of a line from `start` on into one with the whole line.
 pub fn Problem.moved_by(self, start: Size) -> Problem {
   Problem { span: Span { start: start + @span.start, end: start + @span.end }, message: @message }

@@ -1,13 +1,15 @@
 // Tests sheets of several lines, which set names and use them.
 import ./calculator
 import ./names { Names }
+import ./problem { Place }
 import ./ratio { Parts }
 
 // Returns each line's answer, or the part of it that was refused and why.
 fn outcomes(lines: [Text], per_inch: Parts = 16) -> List<Text> {
-  var names = Names()
+  var names = Names(), place = Place { file: "sheet", line: 0 }
   lines.map(line => {
-    text = calculator.answer(line, edit names, per_inch) catch problem {
+    place.line += 1
+    text = calculator.answer(line, place, edit names, per_inch) catch problem {
       return "[{line[problem.span.start..problem.span.end]}] {problem.message}"
     }
 
@@ -123,5 +125,72 @@ test "a name can be set again to any kind, and earlier results stay as they were
       `total = 24' 1-7/8"`,
       "total = 24-5/32",
       "25-5/32",
+    ]
+}
+
+fn no_value(name: Str, line: Int) -> Text {
+  "[{name}] {name} has no value, because setting it failed at sheet:{line}"
+}
+
+test "any error on a line that sets a name takes its value away, until it's set again" {
+  start = each("span =", " \tSPAN\t=", "span=")
+  rest = each("", " # later", "= 1", " 1 = 1", " 3½", " 20' 6", " (1", " 1 / 0", " wal", " 1 #\r")
+  given = outcomes(["span = 24'", start + rest, "Span", "span = 1", "span"])
+  expect given[1].starts_with("[")
+  expect given[2..] == [no_value("Span", 2), "span = 1", "1"]
+}
+
+test "a name whose first setting fails gives that line too" {
+  expect outcomes(["", "span = *", "span"])[2] == no_value("span", 2)
+}
+
+test "other failed lines change no name" {
+  line = each("span +", "span-2 = 9'", "span 2 = 9'", "span += 1'", "a = span = 9'", "(span) = 9'")
+  given = outcomes(["span = 24'", line, "span"])
+  expect given[1].starts_with("[") and given[2] == `24' 0"`
+}
+
+test "a failure spreads to the names that are then set from it, and no further" {
+  expect outcomes([
+    "span = 24'",
+    "run = span / 2",
+    "eave = run + 1'",
+    `Span = 20' - 6"`,
+    "run = span / 2",
+    "slope(5:12, run)",
+    "0 * span",
+    "eave",
+    `span = 20'-6"`,
+    "run",
+    "run = span / 2",
+    "eave =",
+    "eave",
+    "run = 9' # garage\rshed",
+    "run",
+    "span = span + 1",
+    "span",
+    "span = span",
+    "span",
+  ])
+    == [
+      `span = 24' 0"`,
+      `run = 12' 0"`,
+      `eave = 13' 0"`,
+      `[-] this hyphen is ambiguous: write 8'-3" for one length, or 8' 0" - 3" to subtract`,
+      no_value("span", 4),
+      no_value("run", 5),
+      no_value("span", 4),
+      `13' 0"`,
+      `span = 20' 6"`,
+      no_value("run", 5),
+      `run = 10' 3"`,
+      "[] expected a value, but the line ends",
+      no_value("eave", 12),
+      "[\r] unexpected line break: a line has to end with LF or CR LF",
+      no_value("run", 14),
+      "[+] can't add a number to a length",
+      no_value("span", 16),
+      no_value("span", 16),
+      no_value("span", 18),
     ]
 }
