@@ -38,6 +38,7 @@ pub fn Ratio.new(numerator: Integer, denominator: Integer) -> Ratio {
 fn divide_evenly(multiple: Integer, factor: Integer) -> Integer {
   claim factor.value() != 0 and result.value() * factor.value() == multiple.value()
 
+  if factor.to_int() == 1 { return multiple }
   division = multiple.div_rem_floor(factor) else panic("a common factor is never zero")
   if not division.remainder.is_zero() { panic("a common factor leaves no remainder") }
   division.quotient
@@ -86,27 +87,56 @@ pub fn Ratio.abs(self) -> Ratio {
   Ratio { numerator: @numerator.abs(), denominator: @denominator }
 }
 
+// Reducing a fraction takes time by the square of its digits, if both its halves are long. A chain
+// of names can add digits on every line, so where a denominator is long, `add`, `mul` and `div`
+// cancel before they multiply (Knuth, 4.5.1). Where none is, reducing once at the end is quicker.
+fn is_short(number: Integer) -> Bool { number.to_int() is not none }
+
 pub fn Ratio.add(self, other: Ratio) -> Ratio {
   claim result.is_exactly(
     @top() * other.bottom() + other.top() * @bottom(),
     @bottom() * other.bottom(),
   )
 
-  numerator = @numerator.mul(other.denominator).add(other.numerator.mul(@denominator))
-  Ratio(numerator, @denominator.mul(other.denominator))
+  if is_short(@denominator) and is_short(other.denominator) {
+    numerator = @numerator.mul(other.denominator).add(other.numerator.mul(@denominator))
+    return Ratio(numerator, @denominator.mul(other.denominator))
+  }
+
+  // Only what the denominators have in common can cancel.
+  common = @denominator.magnitude.gcd(other.denominator.magnitude).to_integer()
+  left = divide_evenly(@denominator, common)
+  right = divide_evenly(other.denominator, common)
+  sum = Ratio(@numerator.mul(right).add(other.numerator.mul(left)), common)
+  Ratio { numerator: sum.numerator, denominator: sum.denominator.mul(left.mul(right)) }
 }
 
 pub fn Ratio.mul(self, other: Ratio) -> Ratio {
   claim result.is_exactly(@top() * other.top(), @bottom() * other.bottom())
 
-  Ratio(@numerator.mul(other.numerator), @denominator.mul(other.denominator))
+  product(@numerator, @denominator, other.numerator, other.denominator)
 }
 
 pub fn Ratio.div(self, divisor: Ratio) -> Ratio {
   require not divisor.is_zero()
   claim result.is_exactly(@top() * divisor.bottom(), @bottom() * divisor.top())
 
-  Ratio(@numerator.mul(divisor.denominator), @denominator.mul(divisor.numerator))
+  product(@numerator, @denominator, divisor.denominator, divisor.numerator)
+}
+
+// Returns a/b times c/d. It's in lowest terms if they are.
+fn product(a: Integer, b: Integer, c: Integer, d: Integer) -> Ratio {
+  require not b.is_zero(), not d.is_zero()
+  claim result.is_exactly(a.value() * c.value(), b.value() * d.value())
+
+  if is_short(b) and is_short(d) { return Ratio(a.mul(c), b.mul(d)) }
+
+  left = Ratio(a, d)
+  right = Ratio(c, b)
+  Ratio {
+    numerator: left.numerator.mul(right.numerator),
+    denominator: left.denominator.mul(right.denominator),
+  }
 }
 
 // How many equal parts a unit is cut into, such as 16 for sixteenths.

@@ -38,3 +38,21 @@ expect_answer "many pitches" '1/16"'
 yes "slope(6:12, 10') - 3/4\"" | head -n 100000 > in
 "$PROGRAM" in > out
 yes "11' 1-7/16\"" | head -n 100000 | cmp - out
+
+# Writes a sheet that starts at 1', and works each name out from the one before by a formula.
+chain() {
+  { echo "n0 = 1'"; seq 1 "$1" | awk -v formula="$2" '{ print "n" $1 " = n" $1 - 1 " " formula }'; } > in
+}
+
+expect_last_answer() {
+  "$PROGRAM" in > out
+  answer=$(tail -n 1 out)
+  [ "$answer" = "$2" ] || { echo "$1: expected $2, but got $answer"; exit 1; }
+}
+
+chain 100000 '+ 1/3"'
+expect_last_answer "many names" "n100000 = 2778' 9-5/16\""
+
+# These fractions grow on every line. Reducing each one whole would take minutes.
+chain 20000 '* 99/100 + 1"'
+expect_last_answer "ever longer fractions" "n20000 = 8' 4\""
