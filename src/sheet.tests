@@ -1,5 +1,7 @@
 // Tests sheets of several lines, which set names and use them.
+import random { Rng }
 import ./calculator
+import ./helpers { answer_alone }
 import ./names { Names }
 import ./problem { Place }
 import ./ratio { Parts }
@@ -193,4 +195,82 @@ test "a failure spreads to the names that are then set from it, and no further" 
       no_value("span", 16),
       no_value("span", 18),
     ]
+}
+
+// The model keeps no values. It keeps each name's expression, with the names in it written out, and
+// gives the calculator that as one line.
+type Written = expression(Text) | failed_on(Int)
+
+// A piece of an expression, as it's typed and with its name written out. `unusable` is the error
+// for a name that has no value.
+data Operand { typed: Text, written_out: Text, unusable: Text? = none }
+
+type Writer { rng: Rng, written: Map<Text, Written> = Map() }
+
+const few_names: List<Text> = ["a", "A", "b_2", "B_2", "rise", "Rise"]
+const few_values: List<Text> = ["8'", `3"`, `1/64"`, "1'-1 1/3\"", "slope(6:12, 1')", "3/7", "7:12"]
+
+// In these, X and Y stand for operands.
+const forms: List<Text> = [
+  "X", "-X", "X + Y", "X - Y", "X*Y", "X / Y", "X / 7 + Y", "1' * (X / Y)", "slope(4:12, X) - Y",
+  "rise(X, Y)",
+]
+
+fn Writer.pick(edit self, choices: [Text]) -> Text { choices[@rng.below(choices.size)] }
+
+fn Writer.operand(edit self) -> Operand {
+  name = @pick(few_names)
+  known = @written.get(name.lower_ascii())
+
+  // Most operands have a value, or else few lines would get an answer.
+  if @rng.chance(if known is some(:expression(_)) { 0.2 } else { 0.9 }) {
+    value = "({@pick(few_values)})"
+    return Operand { typed: value, written_out: value }
+  }
+
+  unusable = match known {
+    some(:expression(text)) => return Operand { typed: name, written_out: "({text})" }
+    some(:failed_on(line)) => no_value(name, line)
+    none => "[{name}] {name} hasn't been set"
+  }
+
+  Operand { typed: name, written_out: "", unusable }
+}
+
+// Returns a line, and how its outcome has to start if it's an error, or else all of its answer.
+fn Writer.line(edit self, number: Int) -> (Text, Text) {
+  form = @pick(forms)
+  x = @operand()
+  y = if form.contains("Y") { @operand() } else { x }
+  typed = form.replace("X", x.typed).replace("Y", y.typed)
+  written_out = form.replace("X", x.written_out).replace("Y", y.written_out)
+  expected = x.unusable else y.unusable else {
+    answer_alone(written_out, 1000) catch _ { none } else "["
+  }
+
+  if @rng.chance(0.2) { return (typed, expected) }
+
+  name = @pick(few_names)
+  is_refused = expected.starts_with("[")
+  @written[name.lower_ascii()] = if is_refused {
+    :failed_on(number)
+  } else {
+    :expression(written_out)
+  }
+
+  ("{name} = {typed}", if is_refused { expected } else { "{name} = {expected}" })
+}
+
+test "a sheet's answers are those of its lines with every name written out" (seed: u64) {
+  var writer = Writer { rng: random.new(seed) }, lines = List<Text>(), expected = List<Text>()
+  for number in 1..=24 {
+    (line, wanted) = writer.line(number)
+    lines.push(line)
+    expected.push(wanted)
+  }
+
+  for at, given in outcomes(lines, 1000) {
+    shown = if expected[at].starts_with("[") { given.first_bytes(expected[at].size) } else { given }
+    expect (lines[..at + 1], shown) == (lines[..at + 1], expected[at][..])
+  }
 }
