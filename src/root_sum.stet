@@ -1,6 +1,6 @@
 // Sums of square roots, such as 3 + 2√5 - √13, held exactly.
 import big { Integer, Nat, power }
-import ./exact { Fraction }
+import ./exact { Fraction, equal_through }
 import ./ratio { Ratio, sign_follows_value }
 import ./root { Root }
 
@@ -114,7 +114,14 @@ pub fn RootSum.simple_reciprocal(self) -> RootSum? {
   claim if result is some(reciprocal) { reciprocal.has_square(Fraction { top: 1 }.over(@square())) }
 
   [root] = @roots else return none
-  RootSum.from_root(Root.from_ratio(Ratio.from_int(1)).div(root))
+  one = Root.from_ratio(Ratio.from_int(1))
+  inverse = one.div(root)
+  spec exact = Fraction { top: 1 }.over(root.square())
+  proof equal_through(inverse.square(), one.square().over(root.square()), exact)
+  spec square = inverse.square()
+  reciprocal = RootSum.from_root(inverse)
+  proof equal_through(reciprocal.square(), square, exact)
+  reciprocal
 }
 
 // The sum times 2^bits, with every root rounded down, and with every root rounded up. The true
