@@ -6,6 +6,7 @@ import ./parser { Action, Step }
 import ./problem { Place, Problem, Span }
 import ./ratio { Parts, Ratio }
 import ./real { Real }
+import ./spacing { setting_of, words_of }
 import ./value { Refusal, Value, pitch_run }
 
 const stray_line_break = "unexpected line break: a line has to end with LF or CR LF"
@@ -15,10 +16,45 @@ spec fn spans_lines(text: Str) -> Bool {
   any c in text.chars { c is '\n'..='\r' | '\u{85}' | '\u{2028}' | '\u{2029}' }
 }
 
+// Whether the line sets this name, in whatever capitals.
+spec fn sets(line: Str, name: Str) -> Bool {
+  setting_of(line) is some(setting) and setting.name.lower_ascii() == name.lower_ascii().bytes
+}
+
+// The part of the line that's worked out.
+spec fn expression_in(line: [u8]) -> [u8] { line[(setting_of(line)?.start else 0)..] }
+
+spec fn mentions(expression: [u8], name: [u8]) -> Bool {
+  words_of(expression) is some(words) and any word in words { word.meaning == :name(name) }
+}
+
 // Returns none for a line that's blank or only a comment. A length is rounded to 1/per_inch.
 pub fn answer(line: Str, place: Place, edit names: Names, per_inch: Parts) -> Text? {
   // One answer never stands for several lines, so no calculation goes missing without an error.
   claim if spans_lines(line) { fails }
+
+  // A line that sets a name and fails, for any reason, leaves its place instead of a value.
+  claim every name: Text {
+    if sets(line, name) and fails { names.entry(name) is some(:failed(at)) and at == place }
+  }
+
+  // One that succeeds leaves just what its expression is worth as a line by itself.
+  claim every name: Text {
+    if sets(line, name) and succeeds and setting_of(line) is some(setting) {
+      names.entry(name) is some(:value(value))
+        and value_of(line[setting.start..], old names) == value
+    }
+  }
+
+  // No other name changes.
+  claim every name: Text {
+    if not sets(line, name) { names.entry(name) == (old names).entry(name) }
+  }
+
+  // No answer comes from a name that has no value.
+  claim every name: Text {
+    if mentions(expression_in(line), name) and not (old names).has_value(name) { fails }
+  }
 
   target = lexer.find_target(line) else {
     refuse_line_break(line)
@@ -44,6 +80,14 @@ fn value_after(line: Str, start: Size, names: Names) -> Value {
 
 // Returns none if the text is blank or only a comment.
 fn value_of(expression: Str, names: Names) -> Value? {
+  claim every name: Text {
+    if mentions(expression, name) and not names.has_value(name) { fails }
+  }
+
+  // Rounding is left for answer_text.
+  claim Ratio.round never called
+  claim Real.round never called
+
   tokens = lexer.tokenize(expression)
   if tokens.is_empty() { return none }
 
@@ -73,10 +117,6 @@ fn find_line_break(text: Str) -> Span? {
 }
 
 fn evaluate(steps: [Step]) -> Value {
-  // Rounding is left for answer_text.
-  claim Ratio.round never called
-  claim Real.round never called
-
   var stack = List<Value>()
   for step in steps {
     value = perform(step.action, edit stack) catch Refusal(refusal) {

@@ -3,7 +3,7 @@ import scan { Scanner }
 import ./literal { after_blanks, blanks, has_moved, is_worth, problem_since, skip_blanks }
 import ./problem { Span }
 import ./roof { Function }
-import ./spacing { Meaning, Word, name_size, word_at, words_from, words_of }
+import ./spacing { Meaning, Word, name_size, setting_of, word_at, words_from, words_of }
 import ./value { Operator, Value }
 
 pub type Symbol =
@@ -54,6 +54,13 @@ spec fn is_scanning(input: Scanner, line: [u8]) -> Bool {
 
 // Returns none unless the line starts with a name and an =. What follows them doesn't matter.
 pub fn find_target(line: Str) -> Target? {
+  claim match result {
+    some(target) => setting_of(line) is some(setting)
+      and setting.name == target.name.bytes
+      and setting.start == target.end
+    none => setting_of(line) is none
+  }
+
   var input = scan.new(line)
   skip_blanks(edit input)
   name = eat_name(edit input)

@@ -14,7 +14,17 @@ pub type NoValue = never_set | failed(Place)
 
 pub fn Names.new() -> Names { Names { entries: Map() } }
 
+pub spec fn Names.entry(self, name: Str) -> Entry? { @entries.get(name.lower_ascii()) }
+
+pub spec fn Names.has_value(self, name: Str) -> Bool { @entry(name) is some(:value(_)) }
+
 pub fn Names.get(self, name: Str) -> Value {
+  claim match @entry(name) {
+    some(:value(value)) => succeeds and result == value
+    some(:failed(place)) => fails :failed(given) and given == place
+    none => fails :never_set
+  }
+
   entry = @entries.get(name.lower_ascii()) else fail NoValue.never_set
   match entry {
     :value(value) => value
@@ -22,7 +32,18 @@ pub fn Names.get(self, name: Str) -> Value {
   }
 }
 
-pub fn Names.set(edit self, name: Str, take entry: Entry) { @entries[name.lower_ascii()] = entry }
+pub fn Names.set(edit self, name: Str, take entry: Entry) {
+  claim every other: Text {
+    @entry(other)
+      == if other.lower_ascii() == name.lower_ascii() {
+        some(old entry)
+      } else {
+        (old self).entry(other)
+      }
+  }
+
+  @entries[name.lower_ascii()] = entry
+}
 
 pub fn NoValue.message(self, name: Str) -> Text {
   match self {

@@ -28,12 +28,26 @@ type Parser {
   needs_value: Bool = true,
 }
 
+spec fn is_recalled(token: Token, names: Names, steps: [Step]) -> Bool {
+  :name(name) = token.symbol else return true
+  names.entry(name) is some(:value(value))
+    and any step in steps { step.span == token.span and step.action == :push(value) }
+}
+
 // Returns steps that leave exactly one value on the stack. A name is replaced by its value.
 pub fn parse(tokens: [Token], names: Names) -> List<Step> {
   require not tokens.is_empty()
 
+  // Each name has a value, and a step that pushes exactly that.
+  claim if succeeds {
+    every token in tokens { is_recalled(token, names, result) }
+  }
+
   var parser = Parser { tokens }
   for at in 0..tokens.size {
+    invariant parser.tokens == tokens
+    invariant every token in tokens[..at] { is_recalled(token, names, parser.steps) }
+
     if parser.needs_value { parser.before_value(at, names) } else { parser.after_value(at) }
   }
 

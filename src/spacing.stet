@@ -3,7 +3,7 @@
 import ./exact { Fraction }
 import ./roof { Function }
 import ./spelling {
-  Amount, Literal, blank_count, feet_join_inches, inch_mark_size, is_blanks, is_digits,
+  Amount, Literal, blank_count, blanks_end, feet_join_inches, inch_mark_size, is_blanks, is_digits,
   is_foot_mark, loose_hyphen_is_refused, starts_few_inches, is_number_at, literal_at,
   fraction_is_one_number, mixed_number_is_one_number, whole_is_one_number,
 }
@@ -83,6 +83,20 @@ pub spec fn words_from(line: [u8], at: Int, follows_value: Bool) -> [Word]? {
 }
 
 pub spec fn words_of(line: [u8]) -> [Word]? { words_from(line, 0, false) }
+
+// The name that a line sets, and where its expression starts.
+pub spec data Setting { name: [u8], start: Int }
+
+// Returns none unless the line starts with a name and an =, with any blanks before either.
+pub spec fn setting_of(line: [u8]) -> Setting? {
+  claim if result is some(setting) { 0 < setting.start <= line.size }
+
+  text = line[blank_count(line)..]
+  size = name_size(text)
+  gap = blank_count(text[size..])
+  if size == 0 or text.get(size + gap) != '=' { return none }
+  Setting { name: text[..size], start: blank_count(line) + size + gap + 1 }
+}
 
 // The first rule in so many words: whatever its digits are, a line like 3-1/2" is accepted as one
 // length, of three and a half inches.
@@ -173,6 +187,22 @@ pub proof fn dimension_is_not_subtraction(
   } else {
     loose_hyphen_is_refused(feet, mark, before, after, rest, inches)
   }
+}
+
+// Whatever follows the =, and however malformed it is, a line that starts this way sets the name.
+pub proof fn any_rest_sets_name(before: [u8], name: [u8], after: [u8], rest: [u8]) {
+  require is_blanks(before), is_blanks(after), name.get(0) is some('a'..='z' | 'A'..='Z')
+  require every c in name { c is 'a'..='z' | 'A'..='Z' | '0'..='9' | '_' }
+
+  claim setting_of(before + name + after + "=" + rest)
+    == Setting { name, start: before.size + name.size + after.size + 1 }
+
+  tail = after + ("=" + rest)
+  prove before + name + after + "=" + rest == before + (name + tail)
+  blanks_end(before, name + tail)
+  blanks_end(after, "=" + rest)
+  prove name_size(name + tail) == name.size
+  prove (name + tail)[name.size..] == tail and (name + tail)[..name.size] == name
 }
 
 spec fn is_literal(word: Word, kind: Kind, value: Fraction) -> Bool {

@@ -304,7 +304,7 @@ proof fn feet_are_read(feet: [u8], mark: [u8], tail: [u8]) {
   whole_is_one_number(feet, mark + tail)
 }
 
-proof fn blanks_end(blanks: [u8], rest: [u8]) {
+pub proof fn blanks_end(blanks: [u8], rest: [u8]) {
   require is_blanks(blanks), rest.get(0) is not some(' ' | '\t')
   claim blank_count(blanks + rest) == blanks.size and (blanks + rest)[blanks.size..] == rest
 }
