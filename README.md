@@ -2,7 +2,7 @@
 
 A calculator for carpenters. It works exactly with feet, fractional inches and roof pitches, and rounds only the final length.
 
-Build it with `stet build -o framecalc`. Then give it a file, or type at it, with one expression to a line:
+Build it with `stet build -o framecalc`. Then give it files, or type at it, with one expression to a line:
 
     $ cat wall.txt
     8' 1-1/8" - 3 * 1-1/2"        # a stud, less three plates
@@ -35,6 +35,7 @@ Lengths print to the nearest 1/16". `--round-to` (or `-r`) takes any other 1/N, 
 | the sloping length over a run | `slope(6:12, 10')` |
 | arithmetic | `+`, `-`, `*`, `/` and parentheses. `*` and `/` go first, and otherwise it's left to right |
 | a negative value | `-8' 3"`, where the sign covers the whole length |
+| a name | `run = 12' 1-1/2"` to set it, and then `run` |
 | a comment | `#` and the rest of the line |
 
 **To subtract or divide, put a space on each side of the `-` or `/`.** Without spaces they're part of a number or a length.
@@ -57,13 +58,49 @@ Lengths add to and subtract from lengths, and numbers from numbers. A length can
 
 Square roots are held exactly, and at the end they're worked out to as many places as it takes to settle the rounding. Long sums of them are quick, up to a thousand or so different pitches. But if one line multiplies or divides by many *sums* of slopes, the work multiplies with each new pitch: twelve take under a second, and eighteen take from ten seconds to a couple of minutes. Eighty that share eight pitches can take ten seconds too.
 
+## Names
+
+A line such as `run = (span - ridge) / 2` gives a name to a length, a number or a pitch. Here's a whole gable:
+
+    $ cat house.txt
+    # The house's gable
+    span = 24'-4 1/2"
+    ridge = 1-1/2"
+    pitch = 7:12
+    run = (span - ridge) / 2   # = to the ridge's face
+    rise = rise(pitch, run)
+    rafter = slope(pitch, run)
+    tail = slope(pitch, 1'-4")
+    rafter + tail
+    rise
+    $ ./framecalc house.txt
+    span = 24' 4-1/2"
+    ridge = 1-1/2"
+    pitch = 7:12
+    run = 12' 1-1/2"
+    rise = 7' 0-7/8"
+    rafter = 14' 0-7/16"
+    tail = 1' 6-1/2"
+    15' 7"
+    7' 0-7/8"
+
+- **A name holds the exact value,** roots and all, however it printed. After `riser = 8' 11" / 14`, `14 * riser` is 8' 11".
+- **It's an ASCII letter, and then any such letters, digits and underscores.** Capitals don't matter. `rise` and `slope` are functions where a `(` follows, and otherwise ordinary names.
+- **It stands wherever a value in parentheses could,** and is never part of a number, a length or a pitch. So `wall - 3"` and `8' - plate` subtract, and `2n`, `n"`, `n:12`, `8' plate`, `wall-2` and `span/2` are errors. So are a name that hasn't been set, and an `=` anywhere else outside a comment.
+- **It can be set again,** as in `total = total + stud`. Names that were worked out from it earlier don't change.
+- **If a line that starts with a name and an `=` gets any error, that name has no value** until it's set again. Using it is an error that gives the file and line where setting it failed. Other failed lines change no name, and that includes `span += 1'` and `span 20'`.
+
+Several files are read in order as one sheet, and names carry over, so `framecalc house.txt gable.txt garage.txt gable.txt` works one sheet out for two buildings. Any of them may be `-` for standard input, so `framecalc house.txt -` lets you go on typing with its names. A file that can't be read stops the run there, with exit code 2.
+
+A sheet of 100,000 names, each worked out from the one before, takes under a second if its fractions stay short. If they gain digits on every line, all of those are kept. Taking 2/3 of the last name 100,000 times needs about 5 seconds and 2 GB of memory, and taking 99/100 about 16 seconds and 8 GB.
+
 ## What's proved, and what's tested
 
 Proved, for every input:
 
 *Reading a line*
 - A comment can't hide the next line. Lines end with LF or CR LF, and one that holds any other line break gets an error.
-- A line is split into numbers, lengths, pitches and signs by the spelling rules above, which src/spelling.stet and src/spacing.stet set out for the prover. It's refused at that stage exactly when it breaks them, and nothing but blanks and a comment is skipped.
+- A line is split into numbers, lengths, pitches, names and signs by the spelling rules above, which src/spelling.stet and src/spacing.stet set out for the prover. It's refused at that stage exactly when it breaks them, and nothing but blanks and a comment is skipped.
 - Each number, length and pitch is read at its exact value. `3-1/2"` is accepted as one length of three and a half inches, and `12" / 3/4` as one division by three quarters. The same goes for any other digits, as long as a mixed number's fraction is less than 1 and there's no 0 below a bar.
 - A hyphen or a slash only becomes subtraction or division if it has a space, a tab or an end of the line on each side.
 - A dimension such as `8'-3"` or `8'-3 1/2"` is never taken for a subtraction, wherever it starts on the line. It's one length, worth exactly what it would be with a space for the hyphen, and it's refused if the hyphen has any blanks beside it. That's proved in so many words for feet in plain digits. Other whole feet, such as `8.0'`, are covered by the spelling rules.
@@ -74,6 +111,13 @@ Proved, for every input:
 - Adding, subtracting, multiplying, dividing and negating fractions gives the exact result.
 - A rise is exactly its run times its pitch over 12. A slope isn't negative, and its square is exactly the sum of the squares of the run and the rise. Both are proved for a run that's a fraction or a single root, such as another slope. A run that's a sum of roots, or is divided by one, is only tested.
 - Nothing calls the rounding functions while a line is being worked out.
+
+*Names*
+- A line that starts with a name and an `=`, with any blanks before either, counts as setting that name, whatever follows and in whatever capitals.
+- If it gets an answer, the name holds exactly the unrounded value that its expression has as a line by itself. If it gets any error, the name holds the place of that line and no value.
+- No line changes any name but the one that it sets.
+- A line that uses a name with no value, whether it failed or was never set, gets an error.
+- Where a name is used, its exact value is put among the line's steps. That it's put in the right order is only tested.
 
 *Giving the answer*
 - A fraction rounds to the nearest mark, and a tie goes away from zero.
@@ -86,7 +130,8 @@ The proofs are about calls that return, so they don't show that the program neve
 Only tested:
 - **Arithmetic on values with roots,** apart from multiplying single roots, and noticing when roots cancel to a fraction. Generated expressions are compared with a separate model that works to 200 decimal places. They branch on both sides of an operator, have decimals, divide by lengths and by sums of roots, and are steered onto a tie, or to within as little as 1e-80 of one.
 - **Precedence, parentheses, which tokens may follow which, and where an error points.** Every line of up to seven pieces, from a set of thirteen, is compared with a separate parser as far as its first misplaced piece, and so are longer generated ones. Where a spelling error points is tested by examples, and so is the advice that it gives.
+- **That splitting a calculation into named steps leaves its answer alone.** Generated sheets, in which names are set again and fail, are compared line by line with the same expressions written out in full. That also checks the line that an error gives for a failed name.
 - **Joining the proved steps together:** that each operator and function is handed the right values, and that the rounding is handed the fraction that you picked.
 - **How a plain number or a pitch prints,** and that printed fractions are in lowest terms.
-- **The command itself:** its files, options and exit codes, and splitting the input into lines. The exit code for a full disk was only tried by hand.
-- **That a line which had an answer before dimensions were accepted keeps it, or gets an error.** Beyond the examples in the tests, that was only tried by hand, on 300,000 generated lines through both versions.
+- **The command itself:** its files, options and exit codes, carrying names from line to line and from file to file, and splitting the input into lines. The exit code for a full disk was only tried by hand.
+- **That a line which had an answer before dimensions were accepted keeps it, or gets an error.** Beyond the examples in the tests, that was only tried by hand, on 300,000 generated lines through both versions. So was the rule that names took no line's answer away.

@@ -14,6 +14,8 @@ const exit_unreadable_input: u8 = 2
 //   8' 3-1/2" - 2 * 3/4"     (- and / need a space on each side)
 //   rise(6:12, 10')          (the rise of a 6 in 12 pitch over a run of 10 feet)
 //   slope(6:12, 10')         (its sloping length)
+//   run = 24' 4-1/2" / 2     (sets a name to the exact value)
+//   slope(6:12, run)         (uses it, on any later line or in any later file)
 data Options {
   files: List<cli.FileOrDash>,  // the files to read in order, where - or none is standard input
   // the fraction of an inch that lengths print to

@@ -120,6 +120,40 @@ test "a file that can't be read stops the run there" with scenarios {
   })
 }
 
+test "README.md's gable sheet runs as shown" with scenarios {
+  with_tool(() => {
+    write_file(
+      "house.txt",
+      """
+        # The house's gable
+        span = 24'-4 1/2"
+        ridge = 1-1/2"
+        pitch = 7:12
+        run = (span - ridge) / 2   # = to the ridge's face
+        rise = rise(pitch, run)
+        rafter = slope(pitch, run)
+        tail = slope(pitch, 1'-4")
+        rafter + tail
+        rise
+        """,
+    )
+    expect run_command("house.txt") == CommandResult {
+      stdout: """
+        span = 24' 4-1/2"
+        ridge = 1-1/2"
+        pitch = 7:12
+        run = 12' 1-1/2"
+        rise = 7' 0-7/8"
+        rafter = 14' 0-7/16"
+        tail = 1' 6-1/2"
+        15' 7"
+        7' 0-7/8"
+
+        """,
+    }
+  })
+}
+
 const gable = "run = span / 2\nrafter = slope(pitch, run)\n"
 
 test "names carry over from file to file, and so do their failures" with scenarios {
