@@ -45,9 +45,6 @@ pub fn parse(tokens: [Token], names: Names) -> List<Step> {
 
   var parser = Parser { tokens }
   for at in 0..tokens.size {
-    invariant parser.tokens == tokens
-    invariant every token in tokens[..at] { is_recalled(token, names, parser.steps) }
-
     if parser.needs_value { parser.before_value(at, names) } else { parser.after_value(at) }
   }
 

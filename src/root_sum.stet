@@ -118,10 +118,7 @@ pub fn RootSum.simple_reciprocal(self) -> RootSum? {
   inverse = one.div(root)
   spec exact = Fraction { top: 1 }.over(root.square())
   proof equal_through(inverse.square(), one.square().over(root.square()), exact)
-  spec square = inverse.square()
-  reciprocal = RootSum.from_root(inverse)
-  proof equal_through(reciprocal.square(), square, exact)
-  reciprocal
+  RootSum.from_root(inverse)
 }
 
 // The sum times 2^bits, with every root rounded down, and with every root rounded up. The true

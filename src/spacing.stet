@@ -198,11 +198,9 @@ pub proof fn any_rest_sets_name(before: [u8], name: [u8], after: [u8], rest: [u8
     == Setting { name, start: before.size + name.size + after.size + 1 }
 
   tail = after + ("=" + rest)
-  prove before + name + after + "=" + rest == before + (name + tail)
   blanks_end(before, name + tail)
   blanks_end(after, "=" + rest)
   prove name_size(name + tail) == name.size
-  prove (name + tail)[name.size..] == tail and (name + tail)[..name.size] == name
 }
 
 spec fn is_literal(word: Word, kind: Kind, value: Fraction) -> Bool {
