@@ -102,10 +102,29 @@ test "every spacing of a hyphen after feet gives the dimension, a plain subtract
 }
 
 test "a fraction bar isn't division" {
-  expect outcome("12' / 3/4") == `16' 0"`
-  expect outcome("12' / 3 / 4") == `1' 0"`
+  expect outcome(each("12' / 3/4", "12'/3/4", "(12')/ 3/4")) == `16' 0"`
+  expect outcome(each("12' / 3 / 4", "12'/3 / 4", "(12'/3)/4")) == `1' 0"`
   expect outcome("7' / 3-1/2") == `2' 0"`
   expect outcome(`1 / 2"`) == "[/] can't divide a number by a length"
+}
+
+test "a slash after a length divides the whole of it, by the whole of what follows" {
+  expect outcome("8'/2") == `4' 0"`
+  expect outcome(each(`8' 3"/2`, `8'-3"/2`)) == `4' 1-1/2"`
+  expect outcome("8’-3 1/2”/2") == `4' 1-3/4"`
+  expect outcome(`3/16"/2`, per_inch: 32) == `3/32"`
+  expect outcome(each("10' /2.5", "10'/2-1/2", "10'/2 1/2")) == `4' 0"`
+  expect outcome("10'/ 4") == `2' 6"`
+  expect outcome("10'/-2") == `-5' 0"`
+  expect outcome(`12'/1' 4"`) == "9"
+  expect outcome(`8' - 3"/2`) == both_ways
+}
+
+test "a slash between plain numbers still needs its blanks" {
+  expect outcome(each("7.5/2", "3 /4", "3/ 4", "8'/3/ 4", "8'/1/2/3", "6:12 /2"))
+    .starts_with("[/] this slash is ambiguous")
+  expect outcome("6:12/2").starts_with("[6:12/2] a pitch is inches of rise in 12")
+  expect outcome(each("7.5 / 2", "(7.5)/2", "7.5/(2)")) == "3-3/4"
 }
 
 test "only the final length is rounded" {
@@ -185,7 +204,8 @@ test "an error points to the same spot later in a line" {
     "1/0",
     "1/2.5",
     "3-1",
-    "8'/2",
+    "7.5/2",
+    "8'/0",
     "3½",
     "rise(6:12 * 2, 1')",
     "rise(2 * 3, 1')",

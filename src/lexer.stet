@@ -3,7 +3,9 @@ import scan { Scanner }
 import ./literal { after_blanks, blanks, has_moved, is_worth, problem_since, skip_blanks }
 import ./problem { Span }
 import ./roof { Function }
-import ./spacing { Meaning, Word, name_size, setting_of, word_at, words_from, words_of }
+import ./spacing {
+  Meaning, Word, is_name_or_group_at, name_size, setting_of, word_at, words_from, words_of,
+}
 import ./value { Operator, Value }
 
 pub type Symbol =
@@ -17,8 +19,17 @@ pub type Symbol =
 
 pub data Token { symbol: Symbol, span: Span }
 
+// What a token comes after, which helps to settle what a hyphen or a slash means.
+pub type Position =
+  | before_value
+  | after_digits  // After a plain number or a pitch, where a slash could be a fraction bar.
+  | after_other_value
+
 // The start of a line that sets a name. `end` is just past the =.
 pub data Target { name: Str, end: Size }
+
+pub const nothing_to_subtract_from =
+  "there's nothing to subtract from: a minus sign touches its value, as in -3"
 
 const name_bytes = ascii_set_where(c => c is 'a'..='z' | 'A'..='Z' | '0'..='9' | '_')
 
@@ -26,6 +37,10 @@ const name_bytes = ascii_set_where(c => c is 'a'..='z' | 'A'..='Z' | '0'..='9' |
 pub spec fn stands_apart(line: [u8], span: Span) -> Bool {
   (line.get(span.start - 1) is none | some(' ' | '\t'))
     and (line.get(span.end) is none | some(' ' | '\t'))
+}
+
+spec fn is_no_numerator(symbol: Symbol) -> Bool {
+  symbol is :name(_) | :close | :literal(Value { kind: :length, .. })
 }
 
 pub spec fn means(symbol: Symbol, meaning: Meaning) -> Bool {
@@ -71,10 +86,21 @@ pub fn find_target(line: Str) -> Target? {
 
 // Stops at the end of the line, or at a comment.
 pub fn tokenize(line: Str) -> List<Token> {
-  // A hyphen or a slash that touches anything, as in 3-1/2, never subtracts or divides.
+  // A hyphen that touches anything, as in 3-1/2, never subtracts.
   claim if succeeds {
     every token in result {
-      if token.symbol is :operator(:subtract | :divide) { stands_apart(line, token.span) }
+      if token.symbol is :operator(:subtract) { stands_apart(line, token.span) }
+    }
+  }
+
+  // A slash that touches anything only divides where it couldn't be a fraction bar.
+  claim if succeeds {
+    every at, token in result {
+      if token.symbol is :operator(:divide) {
+        stands_apart(line, token.span)
+          or (at > 0 and is_no_numerator(result[at - 1].symbol))
+          or is_name_or_group_at(line, token.span.end)
+      }
     }
   }
 
@@ -90,16 +116,13 @@ pub fn tokenize(line: Str) -> List<Token> {
   claim succeeds == (words_of(line) is not none)
   claim if succeeds { words_of(line) is some(words) and are_words(result, words) }
 
-  var input = scan.new(line), tokens = List<Token>()
+  var input = scan.new(line), tokens = List<Token>(), position = Position.before_value
   spec var done: [Word] = []
   loop {
     invariant is_scanning(input, line) and are_words(tokens, done)
+    invariant position == (tokens.last()?.symbol.next_position() else :before_value)
 
-    invariant match words_from(
-      line,
-      input.offset(),
-      done.last()?.meaning is some(:literal(_) | :name(_) | :close),
-    ) {
+    invariant match words_from(line, input.offset(), position) {
       some(rest) => words_of(line) == done + rest
       none => words_of(line) is none
     }
@@ -108,17 +131,25 @@ pub fn tokenize(line: Str) -> List<Token> {
     if input.is_at_end() or input.rest.starts_with("#") { return tokens }
 
     start = input.offset()
-    follows_value = tokens.last()?.symbol is some(:literal(_) | :name(_) | :close)
-    symbol = read_symbol(edit input, follows_value)
+    symbol = read_symbol(edit input, position)
     span = Span { start, end: input.offset() }
+    spec done += if word_at(line, start, position) is some(word) { [word] } else { [] }
+    position = symbol.next_position()
     tokens.push(Token { symbol, span })
-    spec done += if word_at(line, start, follows_value) is some(word) { [word] } else { [] }
   }
 }
 
-fn read_symbol(edit input: Scanner, follows_value: Bool) -> Symbol {
+fn Symbol.next_position(self) -> Position {
+  match self {
+    :literal(value) if value.kind != :length => :after_digits
+    :literal(_) | :name(_) | :close => :after_other_value
+    :operator(_) | :minus_sign | :open(_) | :comma => :before_value
+  }
+}
+
+fn read_symbol(edit input: Scanner, position: Position) -> Symbol {
   spec line = (old input).text.bytes
-  spec spelled = word_at(line, (old input).offset(), follows_value)
+  spec spelled = word_at(line, (old input).offset(), position)
   proved require is_scanning(input, input.text) and not input.is_at_end()
   claim succeeds == (spelled is not none)
   claim if succeeds {
@@ -149,8 +180,13 @@ fn read_symbol(edit input: Scanner, follows_value: Bool) -> Symbol {
     '+' if not input.rest.starts_with("-") => :operator(:add)
     '*' => :operator(:multiply)
     '-' if is_spaced => :operator(:subtract)
-    '/' if is_spaced => :operator(:divide)
-    '-' if not follows_value => :minus_sign
+    '/' if is_spaced or position == :after_other_value or starts_name_or_group(input.rest) =>
+      :operator(:divide)
+
+    // A slash stands in for a blank here, so that span/- 2 is refused as span / - 2 is.
+    '-' if input.text.get(start - 1) == '/' and is_gap(input.text, input.offset()) =>
+      fail problem_since(input, start, nothing_to_subtract_from)
+    '-' if position == :before_value => :minus_sign
     else => fail problem_since(input, start, complaint_about(character))
   }
 }
@@ -163,6 +199,10 @@ fn eat_name(edit input: Scanner) -> Str {
 
   if input.peek_byte() is not some('a'..='z' | 'A'..='Z') { return "" }
   input.eat_while(name_bytes)
+}
+
+fn starts_name_or_group(text: Str) -> Bool {
+  after_blanks(text).get(0) is some('a'..='z' | 'A'..='Z' | '(')
 }
 
 fn is_gap(line: Str, at: Int) -> Bool {

@@ -16,12 +16,18 @@ test "spaces on both sides make an operator" {
   expect tokenize("3 - -1")[2].symbol == :minus_sign
 }
 
+test "a slash beside a name, a length or a parenthesis is a token, and a fraction bar isn't" {
+  expect outcome("12'/3/4") == "12'|/|3/4|"
+  expect outcome("(1)/ 2") == "(|1|)|/|2|"
+  expect outcome("n2/3-1/2/n") == "n2|/|3-1/2|/|n|"
+}
+
 test "any other hyphen or slash after a value is ambiguous" {
   expect outcome(each("3-1", "3- 1/2", "3-(1)")).starts_with("1: this hyphen is ambiguous")
   expect outcome(each("3 -1/2", `3"-1"`)).starts_with("2: this hyphen is ambiguous")
   expect outcome(each("1/2-1/4", "1.5-1/2", "(1)-2", `8' -3"`))
     .starts_with("3: this hyphen is ambiguous")
-  expect outcome(each("1/2/3", "12'/3/4", "1.5/2", "12 /3", "(1)/ 2"))
+  expect outcome(each("1/2/3", "1.5/2", "12 /3", "123/ 4", "123/-4", "123/-n", "123/.5"))
     .starts_with("3: this slash is ambiguous")
 }
 

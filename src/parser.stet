@@ -75,10 +75,7 @@ fn Parser.before_value(edit self, at: Size, names: Names) {
     }
     :minus_sign => @waiting.push(Step { action: :negate, span })
     :open(function) => @groups.push(Group { function, open: at, waiting_outside: @waiting.size })
-    :operator(:subtract) => fail Problem {
-      span,
-      message: "there's nothing to subtract from: a minus sign touches its value, as in -3",
-    }
+    :operator(:subtract) => fail Problem { span, message: lexer.nothing_to_subtract_from }
     :operator(_) | :comma | :close => fail Problem { span, message: "expected a value here" }
   }
 }

@@ -71,11 +71,43 @@ test "a name never becomes part of a number, a length or a pitch" {
   expect outcome("6:n").starts_with("[6:] a pitch is inches of rise")
 }
 
-test "a hyphen or a slash that touches a name is ambiguous" {
+test "a hyphen that touches a name is ambiguous" {
   expect outcome(each("wall-2", `wall-3"`, "n-1/2", "n -2", "n- 2", "8'-plate", "3-n", "unset-2"))
     .starts_with("[-] this hyphen is ambiguous")
-  expect outcome(each("wall/2", "1/n", "n /2", "n/ 2", "rise/2"))
-    .starts_with("[/] this slash is ambiguous")
+}
+
+test "a slash after a name or a ), or before a name, a function or a (, divides" {
+  slash = each("/", " /", "/ ", " / ", "\t /", "/ \t")
+  (line, answer) = each(
+    ("wall/2", `4' 0"`),
+    ("wall/-2", `-4' 0"`),
+    (`wall/16"`, "6"),
+    ("wall/n/2", `2' 0"`),
+    ("wall/n*3", `12' 0"`),
+    ("1' + wall/n", `5' 0"`),
+    ("(wall - plate)/2", `3' 10-1/2"`),
+    ("1/n", "1/2"),
+    ("2/(n + 1)", "2/3"),
+    ("wall*2/slope(9:12, 8')", "1-3/5"),
+  )
+  expect outcome(line.replace("/", slash)) == answer
+}
+
+test "a name's last digit is no numerator, and a fraction after a slash is whole" {
+  expect outcomes(["a1 = 6", "a1/2", "a1/2/3", "1/2/a1"]) == ["a1 = 6", "3", "9", "1/12"]
+}
+
+test "a division without blanks is refused as one with them is" {
+  expect outcome("wall/0") == "[/] can't divide by zero"
+  expect outcome("2/wall") == "[/] can't divide a number by a length"
+  expect outcome("wall/6:12") == "[/] can't divide a length by a pitch"
+  expect outcome("6:12/n") == "[/] can't divide a pitch by a number"
+  expect outcome(each("wall/", "wall/# 2")) == "[] expected a value, but the line ends"
+  expect outcome(each("/wall", "wall//n", "(/n)", "a =/n")) == "[/] expected a value here"
+  expect outcome("wall//2").starts_with("[/] this slash is ambiguous")
+  expect outcome("rise/2").starts_with("[rise] rise hasn't been set")
+  expect outcome(each("wall / - 2", "wall/- 2", "wall /-\t2", "wall/ - 2", "wall/-"))
+    == "[-] there's nothing to subtract from: a minus sign touches its value, as in -3"
 }
 
 test "a name that hasn't been set is pointed to" {

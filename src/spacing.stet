@@ -1,6 +1,7 @@
 // How a line splits into words, for claims to hold the lexer to. Like spelling.stet, this shares no
 // code with what it describes, and never runs.
 import ./exact { Fraction }
+import ./lexer { Position }
 import ./roof { Function }
 import ./spelling {
   Amount, Literal, blank_count, blanks_end, feet_join_inches, inch_mark_size, is_blanks, is_digits,
@@ -30,7 +31,22 @@ pub spec fn name_size(text: [u8]) -> Int {
   text.find_where(c => c is not 'a'..='z' | 'A'..='Z' | '0'..='9' | '_') else text.size
 }
 
-spec fn sign_at(line: [u8], at: Int, follows_value: Bool) -> Meaning? {
+// Whether a name, a function or a ( comes next, after any blanks.
+pub spec fn is_name_or_group_at(line: [u8], at: Int) -> Bool {
+  if at < 0 or at > line.size { return false }
+  next = line[at + blank_count(line[at..])..]
+  name_size(next) > 0 or next.get(0) == '('
+}
+
+spec fn position_after(meaning: Meaning) -> Position {
+  match meaning {
+    :name(_) | :close => :after_other_value
+    :literal(literal) => if literal.kind == :length { :after_other_value } else { :after_digits }
+    else => :before_value
+  }
+}
+
+spec fn sign_at(line: [u8], at: Int, position: Position) -> Meaning? {
   is_spaced = is_blank_at(line, at - 1) and is_blank_at(line, at + 1)
   match line.get(at) {
     some('(') => :open(none)
@@ -39,14 +55,16 @@ spec fn sign_at(line: [u8], at: Int, follows_value: Bool) -> Meaning? {
     some('+') if line.get(at + 1) != '-' => :operator(:add)
     some('*') => :operator(:multiply)
     some('-') if is_spaced => :operator(:subtract)
-    some('/') if is_spaced => :operator(:divide)
-    some('-') if not follows_value => :minus_sign
+    some('/') if is_spaced or position == :after_other_value => :operator(:divide)
+    some('/') if is_name_or_group_at(line, at + 1) => :operator(:divide)
+    some('-') if line.get(at - 1) == '/' and is_blank_at(line, at + 1) => none
+    some('-') if position == :before_value => :minus_sign
     else => none
   }
 }
 
 // Returns none for what has to be refused.
-pub spec fn word_at(line: [u8], start: Int, follows_value: Bool) -> Word? {
+pub spec fn word_at(line: [u8], start: Int, position: Position) -> Word? {
   claim if result is some(word) { word.start == start and start < word.end <= line.size }
 
   if start < 0 or start >= line.size { return none }
@@ -58,7 +76,7 @@ pub spec fn word_at(line: [u8], start: Int, follows_value: Bool) -> Word? {
 
   name = text[..name_size(text)]
   if name.size == 0 {
-    return Word { meaning: try sign_at(line, start, follows_value), start, end: start + 1 }
+    return Word { meaning: try sign_at(line, start, position), start, end: start + 1 }
   }
 
   small = name.lower_ascii()
@@ -72,17 +90,17 @@ pub spec fn word_at(line: [u8], start: Int, follows_value: Bool) -> Word? {
 }
 
 // The words from `at` to the end of the line or a comment, or none if any has to be refused.
-pub spec fn words_from(line: [u8], at: Int, follows_value: Bool) -> [Word]? {
+pub spec fn words_from(line: [u8], at: Int, position: Position) -> [Word]? {
   decreases line.size - at
 
   if at < 0 or at > line.size { return none }
   start = at + blank_count(line[at..])
   if line.get(start) is none | some('#') { return [] }
-  word = try word_at(line, start, follows_value)
-  [word] + try words_from(line, word.end, word.meaning is :literal(_) | :name(_) | :close)
+  word = try word_at(line, start, position)
+  [word] + try words_from(line, word.end, position_after(word.meaning))
 }
 
-pub spec fn words_of(line: [u8]) -> [Word]? { words_from(line, 0, false) }
+pub spec fn words_of(line: [u8]) -> [Word]? { words_from(line, 0, :before_value) }
 
 // The name that a line sets, and where its expression starts.
 pub spec data Setting { name: [u8], start: Int }
@@ -112,8 +130,8 @@ pub proof fn hyphen_is_not_subtraction(whole: [u8], top: [u8], bottom: [u8]) {
 
   mixed_number_is_one_number(whole, '-', top, bottom, "\"")
   prove line[line.size - 1..] == "\""
-  prove word_at(line, 0, false) is some(word) and word.end == line.size
-  prove words_from(line, line.size, true) == some([])
+  prove word_at(line, 0, :before_value) is some(word) and word.end == line.size
+  prove words_from(line, line.size, :after_other_value) == some([])
 }
 
 // And a line like 12" / 3/4 is accepted as one division, by three quarters.
@@ -133,24 +151,25 @@ pub proof fn bar_is_not_division(inches: [u8], top: [u8], bottom: [u8]) {
   prove line == inches + rest and line[at..] == rest and line[at + 4..] == top + "/" + bottom + []
   whole_is_one_number(inches, rest)
   fraction_is_one_number(top, bottom, [])
-  prove words_from(line, line.size, true) == some([])
-  prove words_from(line, at + 3, false) is some([word]) and is_literal(word, :number, divisor) by {
+  prove words_from(line, line.size, :after_digits) == some([])
+  prove words_from(line, at + 3, :before_value) is some([word])
+      and is_literal(word, :number, divisor) by {
     prove blank_count(line[at + 3..]) == 1
-    prove word_at(line, at + 4, false) is some(last) and last.end == line.size
+    prove word_at(line, at + 4, :before_value) is some(last) and last.end == line.size
   }
 
-  prove words_from(line, at + 1, true) is some([slash, word])
+  prove words_from(line, at + 1, :after_other_value) is some([slash, word])
       and slash.meaning == :operator(:divide)
       and is_literal(word, :number, divisor) by {
     prove blank_count(line[at + 1..]) == 1
-    prove word_at(line, at + 2, true)
+    prove word_at(line, at + 2, :after_other_value)
       == Word { meaning: :operator(:divide), start: at + 2, end: at + 3 }
   }
 
   spec length = Fraction { top: value_of_digits(inches, 10) }
   prove literal_at(line) == Literal { kind: :length, value: length, size: at + 1 }
   prove blank_count(line) == 0 and line[0..] == line
-  prove word_at(line, 0, false) is some(word)
+  prove word_at(line, 0, :before_value) is some(word)
     and word.end == at + 1
     and is_literal(word, :length, length)
 }
@@ -160,7 +179,7 @@ pub proof fn bar_is_not_division(inches: [u8], top: [u8], bottom: [u8]) {
 pub proof fn dimension_is_not_subtraction(
   line: [u8],
   start: Int,
-  follows_value: Bool,
+  position: Position,
   feet: [u8],
   mark: [u8],
   before: [u8],
@@ -175,11 +194,11 @@ pub proof fn dimension_is_not_subtraction(
   require 0 <= start <= line.size, line[start..] == feet + mark + before + "-" + after + rest
 
   claim if before.size + after.size == 0 {
-    word_at(line, start, follows_value) is some(word)
+    word_at(line, start, position) is some(word)
       and is_literal(word, :length, length)
       and line.size - word.end == rest.size - inches.size - inch_mark_size(rest[inches.size..])
   } else {
-    word_at(line, start, follows_value) is none
+    word_at(line, start, position) is none
   }
 
   if before.size + after.size == 0 {
