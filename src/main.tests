@@ -154,6 +154,53 @@ test "README.md's gable sheet runs as shown" with scenarios {
   })
 }
 
+test "a sheet halves and spaces things without blanks around its slashes" with scenarios {
+  with_tool(() => {
+    roof = "span = 28'-6\"\nridge = 1-1/2\"\nrun = (span - ridge)/2\nspan/2 - ridge/2\n"
+      + "Rise(8:12, span/2)\nslope(5:12, span)/2\n"
+    expect run_command("", input: roof) == CommandResult {
+      stdout: "span = 28' 6\"\nridge = 1-1/2\"\nrun = 14' 2-1/4\"\n14' 2-1/4\"\n"
+        + "9' 6\"\n15' 5-1/4\"\n",
+    }
+
+    wall = "wall = 24'\nbays = 3\nwall/16\"\nwall/bays/2\nwall/bays*2\n1' + wall/bays\n"
+      + "1/bays\n3/(bays + 1)\nwall*2/slope(9:12, 8')\n"
+    expect run_command("", input: wall) == CommandResult {
+      stdout: "wall = 24' 0\"\nbays = 3\n18\n4' 0\"\n16' 0\"\n9' 0\"\n1/3\n3/4\n4-4/5\n",
+    }
+
+    stairs = "floor = 8' 11\"\nrisers = 14\nriser=floor/risers\nrisers*riser\n"
+      + "factor = slope(6:12, 1')/1'\n1/factor/factor\n"
+    expect run_command("", input: stairs) == CommandResult {
+      stdout: "floor = 8' 11\"\nrisers = 14\nriser = 7-5/8\"\n8' 11\"\n"
+        + "factor = about 1.118034\n4/5\n",
+    }
+  })
+}
+
+// Returns the line and column of each error.
+fn spots(result: CommandResult) -> List<Text> {
+  result.stderr.lines().filter_map(line => "{(try line.strip_prefix("<stdin>:")).cut(' ').0}")
+}
+
+test "a slash that can't divide is pointed to" with scenarios {
+  with_tool(() => {
+    meaningless = run_command(
+      "",
+      input: "span = 24'\nrun = span/2\nrun = span/0\nrun\n2/span\nspan/6:12\n"
+        + "span/\n/span\nspan//2\nspan/4\n",
+    )
+    expect meaningless.exit_code == 1
+    expect meaningless.stdout == "span = 24' 0\"\nrun = 12' 0\"\n6' 0\"\n"
+    expect spots(meaningless) == ["3:11:", "4:1:", "5:2:", "6:5:", "7:6:", "8:1:", "9:6:"]
+
+    ambiguous =
+      run_command("", input: "wall = 8'\n7.5/2\n3 /4\n3/ 4\n6:12/2\nwall-2\n7.5 / 2\n(7.5)/2\n")
+    expect ambiguous.exit_code == 1 and ambiguous.stdout == "wall = 8' 0\"\n3-3/4\n3-3/4\n"
+    expect spots(ambiguous) == ["2:4:", "3:3:", "4:2:", "5:1:", "6:5:"]
+  })
+}
+
 const gable = "run = span / 2\nrafter = slope(pitch, run)\n"
 
 test "names carry over from file to file, and so do their failures" with scenarios {

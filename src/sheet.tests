@@ -110,6 +110,66 @@ test "a division without blanks is refused as one with them is" {
     == "[-] there's nothing to subtract from: a minus sign touches its value, as in -3"
 }
 
+// These are joined with nothing between them, so they make fractions, dimensions and longer names.
+const scraps: List<Text> = [
+  "n",
+  "2",
+  "1/2",
+  ".5",
+  "8'",
+  `3"`,
+  ":12",
+  " ",
+  "-",
+  " - ",
+  "*",
+  "/",
+  "(",
+  ")",
+  "rise(6:12,",
+]
+
+fn may_leave_out_blanks(before: Str, after: Str) -> Bool {
+  left = before.trim_end()
+  ["'", "\"", ")"].any(end => left.ends_with(end))
+    or left.trim_chars(ascii_set("0123456789")).ends_with("n")
+    or ["n", "rise", "("].any(start => after.trim_start().starts_with(start))
+}
+
+// Returns none if the line is refused.
+fn answer_with_n(line: Str) -> Text? {
+  given = outcomes(["n = 7", "n2 = 5'", line], 1000)[2]
+  if given.starts_with("[") { none } else { given }
+}
+
+fn expect_blanks_change_nothing(before: Str, after: Str) {
+  if not may_leave_out_blanks(before, after) { return }
+  line = "{before}/{after}"
+  expect (line, answer_with_n(line)) == (line, answer_with_n("{before} / {after}"))
+}
+
+test "blanks around a slash change no answer, with any two scraps on each side" {
+  few = scraps + [""]
+  sides = few.flat_map(first => few.map(second => first + second))
+  for before in sides {
+    for after in sides { expect_blanks_change_nothing(before, after) }
+  }
+}
+
+test "nor do they on a longer line" (seed: u64) {
+  var rng = random.new(seed), line = "n"
+  for _ in 0..100 {
+    at = rng.below(line.size + 1)
+    added = List.filled_by(1 + rng.below(3), _ => scraps[rng.below(scraps.size)]).join("")
+    expect_blanks_change_nothing(line[..at], added + line[at..])
+    expect_blanks_change_nothing(line[..at] + added, line[at..])
+
+    // The line only grows in ways that leave it an answer.
+    longer = line[..at] + added + line[at..]
+    if answer_with_n(longer) is not none { line = longer }
+  }
+}
+
 test "a name that hasn't been set is pointed to" {
   expect outcome(each("wal", "0 * wal", "a = wal", "wal = wal", "wal(2)", "8' + 3 + wal"))
     == "[wal] wal hasn't been set"
@@ -245,7 +305,7 @@ const few_values: List<Text> = ["8'", `3"`, `1/64"`, "1'-1 1/3\"", "slope(6:12, 
 // In these, X and Y stand for operands.
 const forms: List<Text> = [
   "X", "-X", "X + Y", "X - Y", "X*Y", "X / Y", "X / 7 + Y", "1' * (X / Y)", "slope(4:12, X) - Y",
-  "rise(X, Y)",
+  "rise(X, Y)", "X/Y", "X/7 - Y/-2",
 ]
 
 fn Writer.pick(edit self, choices: [Text]) -> Text { choices[@rng.below(choices.size)] }

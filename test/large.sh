@@ -21,6 +21,9 @@ expect_answer "many dimensions" "2487500' 0\""
 { printf "300001'"; repeat " - 1'" 300000; } > in
 expect_answer "many feet subtracted" "1' 0\""
 
+{ printf "1'"; repeat "/1' * 2/ (2) * 1'" 150000; } > in
+expect_answer "many slashes without blanks" "1' 0\""
+
 { repeat '(' 500000; printf '1"'; repeat ')' 500000; } > in
 expect_answer "deep parentheses" '1"'
 
