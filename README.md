@@ -38,15 +38,18 @@ Lengths print to the nearest 1/16". `--round-to` (or `-r`) takes any other 1/N, 
 | a name | `run = 12' 1-1/2"` to set it, and then `run` |
 | a comment | `#` and the rest of the line |
 
-**To subtract or divide, put a space on each side of the `-` or `/`.** Without spaces they're part of a number or a length.
+**To subtract, put a space on each side of the `-`.** Without spaces it's part of a number or a length.
+
+**To divide one plain number by another, put a space on each side of the `/`.** Without spaces it's a fraction bar. A slash needs none after a name, a length or a `)`, or before a name, a function or a `(`. So `span/2`, `8'/2`, `wall/16"`, `span/-2`, `1/bays` and `3/(bays + 1)` all divide.
 
 | This | Means |
 |-|-|
 | `3-1/2` | three and a half |
 | `3 - 1/2` | three less a half |
-| `12' / 3/4` | 12' divided by three quarters |
-| `12' / 3 / 4` | 12' divided by 3, and then by 4 |
-| `3 -1/2`, `3-1`, `8'-14"`, `12'/3/4`, `8'/2` | an error that points to the hyphen or the slash |
+| `8' 3"/2`, `8'-3"/2` | half of the whole 8' 3" |
+| `12' / 3/4`, `12'/3/4` | 12' divided by three quarters |
+| `12' / 3 / 4`, `12'/3 / 4` | 12' divided by 3, and then by 4 |
+| `3 -1/2`, `3-1`, `8'-14"`, `7.5/2`, `3 /4`, `1/-bays` | an error that points to the hyphen or the slash |
 | `8' + -1/8"` | 8' plus a negative eighth |
 | `8' +- 1/8"`, `8' +-1/8"` | an error that points to the `+`, since it reads as a tolerance |
 
@@ -60,14 +63,14 @@ Square roots are held exactly, and at the end they're worked out to as many plac
 
 ## Names
 
-A line such as `run = (span - ridge) / 2` gives a name to a length, a number or a pitch. Here's a whole gable:
+A line such as `run = (span - ridge)/2` gives a name to a length, a number or a pitch. Here's a whole gable:
 
     $ cat house.txt
     # The house's gable
     span = 24'-4 1/2"
     ridge = 1-1/2"
     pitch = 7:12
-    run = (span - ridge) / 2   # = to the ridge's face
+    run = (span - ridge)/2   # = to the ridge's face
     rise = rise(pitch, run)
     rafter = slope(pitch, run)
     tail = slope(pitch, 1'-4")
@@ -86,7 +89,7 @@ A line such as `run = (span - ridge) / 2` gives a name to a length, a number or 
 
 - **A name holds the exact value,** roots and all, however it printed. After `riser = 8' 11" / 14`, `14 * riser` is 8' 11".
 - **It's an ASCII letter, and then any such letters, digits and underscores.** Capitals don't matter. `rise` and `slope` are functions where a `(` follows, and otherwise ordinary names.
-- **It stands wherever a value in parentheses could,** and is never part of a number, a length or a pitch. So `wall - 3"` and `8' - plate` subtract, and `2n`, `n"`, `n:12`, `8' plate`, `wall-2` and `span/2` are errors. So are a name that hasn't been set, and an `=` anywhere else outside a comment.
+- **It stands wherever a value in parentheses could,** and is never part of a number, a length or a pitch. So `wall - 3"` and `8' - plate` subtract, `wall/bays/2` divides twice, and `2n`, `n"`, `n:12`, `8' plate` and `wall-2` are errors. So are a name that hasn't been set, and an `=` anywhere else outside a comment.
 - **It can be set again,** as in `total = total + stud`. Names that were worked out from it earlier don't change.
 - **If a line that starts with a name and an `=` gets any error, that name has no value** until it's set again. Using it is an error that gives the file and line where setting it failed. Other failed lines change no name, and that includes `span += 1'` and `span 20'`.
 
@@ -102,7 +105,7 @@ Proved, for every input:
 - A comment can't hide the next line. Lines end with LF or CR LF, and one that holds any other line break gets an error.
 - A line is split into numbers, lengths, pitches, names and signs by the spelling rules above, which src/spelling.stet and src/spacing.stet set out for the prover. It's refused at that stage exactly when it breaks them, and nothing but blanks and a comment is skipped.
 - Each number, length and pitch is read at its exact value. `3-1/2"` is accepted as one length of three and a half inches, and `12" / 3/4` as one division by three quarters. The same goes for any other digits, as long as a mixed number's fraction is less than 1 and there's no 0 below a bar.
-- A hyphen or a slash only becomes subtraction or division if it has a space, a tab or an end of the line on each side.
+- A hyphen only becomes subtraction if it has a space, a tab or an end of the line on each side. A slash only becomes division if it has the same, or comes after a name, a length or a `)`, or before a name, a function or a `(`.
 - A dimension such as `8'-3"` or `8'-3 1/2"` is never taken for a subtraction, wherever it starts on the line. It's one length, worth exactly what it would be with a space for the hyphen, and it's refused if the hyphen has any blanks beside it. That's proved in so many words for feet in plain digits. Other whole feet, such as `8.0'`, are covered by the spelling rules.
 - A `+` with a `-` touching it on its right is never taken for addition.
 

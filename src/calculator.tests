@@ -122,7 +122,9 @@ test "a slash after a length divides the whole of it, by the whole of what follo
 
 test "a slash between plain numbers still needs its blanks" {
   expect outcome(each("7.5/2", "3 /4", "3/ 4", "8'/3/ 4", "8'/1/2/3", "6:12 /2"))
-    .starts_with("[/] this slash is ambiguous")
+    == "[/] this slash is ambiguous: between plain numbers, put a space on each side to divide, or write a fraction like 3/4"
+  expect outcome("1/2.5")
+    == "[1/2.5] a fraction takes whole numbers: to divide plain numbers, put a space on each side of the /"
   expect outcome("6:12/2").starts_with("[6:12/2] a pitch is inches of rise in 12")
   expect outcome(each("7.5 / 2", "(7.5)/2", "7.5/(2)")) == "3-3/4"
 }

@@ -213,8 +213,7 @@ fn is_gap(line: Str, at: Int) -> Bool {
 fn complaint_about(character: Char) -> Text {
   match character {
     '-' => "this hyphen is ambiguous: put a space on each side to subtract, or write a mixed number like 3-1/2"
-    '/' =>
-      "this slash is ambiguous: put a space on each side to divide, or write a fraction like 3/4"
+    '/' => "this slash is ambiguous: between plain numbers, put a space on each side to divide, or write a fraction like 3/4"
     '+' => `+- reads as a tolerance: leave it out, or add a negative value as in 8' + -1/8"`
     '=' => "an = only goes after one name at the start of a line, as in run = 12'"
     ':' => "a pitch is written with no spaces or marks, like 6:12"

@@ -296,7 +296,7 @@ fn read_fraction(edit input: Scanner) -> Ratio {
     fail problem_since(
       input,
       start,
-      "a fraction takes whole numbers: to divide, put a space on each side of the /",
+      "a fraction takes whole numbers: to divide plain numbers, put a space on each side of the /",
     )
   }
 

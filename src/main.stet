@@ -11,10 +11,12 @@ const exit_refused_line: u8 = 1
 const exit_unreadable_input: u8 = 2
 
 // Calculates exactly with feet, fractional inches and roof pitches, one expression to a line:
-//   8' 3-1/2" - 2 * 3/4"     (- and / need a space on each side)
+//   8' 3-1/2" - 2 * 3/4"     (to subtract, - needs a space on each side)
+//   12'/2 * 7.5 / 3          (to divide, / needs them only between plain numbers)
+//   12'/3/4                  (divides by three quarters, since 3/4 is a fraction)
 //   rise(6:12, 10')          (the rise of a 6 in 12 pitch over a run of 10 feet)
 //   slope(6:12, 10')         (its sloping length)
-//   run = 24' 4-1/2" / 2     (sets a name to the exact value)
+//   run = 24' 4-1/2"/2       (sets a name to the exact value)
 //   slope(6:12, run)         (uses it, on any later line or in any later file)
 data Options {
   files: List<cli.FileOrDash>,  // the files to read in order, where - or none is standard input

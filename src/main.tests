@@ -129,7 +129,7 @@ test "README.md's gable sheet runs as shown" with scenarios {
         span = 24'-4 1/2"
         ridge = 1-1/2"
         pitch = 7:12
-        run = (span - ridge) / 2   # = to the ridge's face
+        run = (span - ridge)/2   # = to the ridge's face
         rise = rise(pitch, run)
         rafter = slope(pitch, run)
         tail = slope(pitch, 1'-4")

@@ -58,3 +58,4 @@ diff expected out
 expect_exit 0 "$PROGRAM" --help
 expect_text out usage
 expect_text out 'run = '
+expect_text out 'only between plain numbers'
