@@ -106,6 +106,8 @@ Proved, for every input:
 - A line is split into numbers, lengths, pitches, names and signs by the spelling rules above, which src/spelling.stet and src/spacing.stet set out for the prover. It's refused at that stage exactly when it breaks them, and nothing but blanks and a comment is skipped.
 - Each number, length and pitch is read at its exact value. `3-1/2"` is accepted as one length of three and a half inches, and `12" / 3/4` as one division by three quarters. The same goes for any other digits, as long as a mixed number's fraction is less than 1 and there's no 0 below a bar.
 - A hyphen only becomes subtraction if it has a space, a tab or an end of the line on each side. A slash only becomes division if it has the same, or comes after a name, a length or a `)`, or before a name, a function or a `(`.
+- If a slash is read as division, the line splits into the same numbers, lengths, pitches, names and signs with a blank put on each side of it. That leaves out a slash that touches a hyphen on its left, which has no value to divide.
+- In a line that ends like `span/3/4`, with a name, a length or a `)` before the first slash, that slash divides and the `3/4` is one number, whatever its digits, as long as there's no 0 below the bar.
 - A dimension such as `8'-3"` or `8'-3 1/2"` is never taken for a subtraction, wherever it starts on the line. It's one length, worth exactly what it would be with a space for the hyphen, and it's refused if the hyphen has any blanks beside it. That's proved in so many words for feet in plain digits. Other whole feet, such as `8.0'`, are covered by the spelling rules.
 - A `+` with a `-` touching it on its right is never taken for addition.
 
@@ -134,7 +136,8 @@ Only tested:
 - **Arithmetic on values with roots,** apart from multiplying single roots, and noticing when roots cancel to a fraction. Generated expressions are compared with a separate model that works to 200 decimal places. They branch on both sides of an operator, have decimals, divide by lengths and by sums of roots, and are steered onto a tie, or to within as little as 1e-80 of one.
 - **Precedence, parentheses, which tokens may follow which, and where an error points.** Every line of up to seven pieces, from a set of thirteen, is compared with a separate parser as far as its first misplaced piece, and so are longer generated ones. Where a spelling error points is tested by examples, and so is the advice that it gives.
 - **That splitting a calculation into named steps leaves its answer alone.** Generated sheets, in which names are set again and fail, are compared line by line with the same expressions written out in full. That also checks the line that an error gives for a failed name.
+- **That a line prints the same answer with and without blanks around its slash.** The proof stops at how the line is split. The answers are compared for any two of fifteen scraps of text on each side of a slash, and on longer generated lines.
 - **Joining the proved steps together:** that each operator and function is handed the right values, and that the rounding is handed the fraction that you picked.
 - **How a plain number or a pitch prints,** and that printed fractions are in lowest terms.
 - **The command itself:** its files, options and exit codes, carrying names from line to line and from file to file, and splitting the input into lines. The exit code for a full disk was only tried by hand.
-- **That a line which had an answer before dimensions were accepted keeps it, or gets an error.** Beyond the examples in the tests, that was only tried by hand, on 300,000 generated lines through both versions. So was the rule that names took no line's answer away.
+- **That a line which had an answer before dimensions were accepted keeps it, or gets an error.** Beyond the examples in the tests, that was only tried by hand, on 300,000 generated lines through both versions. So were the rules that neither names nor slashes without blanks took any line's answer away.

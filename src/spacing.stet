@@ -38,7 +38,7 @@ pub spec fn is_name_or_group_at(line: [u8], at: Int) -> Bool {
   name_size(next) > 0 or next.get(0) == '('
 }
 
-spec fn position_after(meaning: Meaning) -> Position {
+pub spec fn position_after(meaning: Meaning) -> Position {
   match meaning {
     :name(_) | :close => :after_other_value
     :literal(literal) => if literal.kind == :length { :after_other_value } else { :after_digits }
@@ -172,6 +172,27 @@ pub proof fn bar_is_not_division(inches: [u8], top: [u8], bottom: [u8]) {
   prove word_at(line, 0, :before_value) is some(word)
     and word.end == at + 1
     and is_literal(word, :length, length)
+}
+
+// So is span/3/4. If /3/4 ends a line, after a name, a length or a ), just its first slash divides.
+pub proof fn bar_after_slash_is_not_division(line: [u8], at: Int, top: [u8], bottom: [u8]) {
+  spec divisor = Fraction { top: value_of_digits(top, 10), bottom: value_of_digits(bottom, 10) }
+
+  require is_digits(top), is_digits(bottom), divisor.bottom > 0
+  require line.get(at) == '/', line[at + 1..] == top + "/" + bottom
+
+  claim word_at(line, at, :after_other_value)
+    == Word { meaning: :operator(:divide), start: at, end: at + 1 }
+  claim words_from(line, at + 1, :before_value) is some([word])
+    and is_literal(word, :number, divisor)
+
+  fraction_is_one_number(top, bottom, [])
+  prove line[at + 1..] == top + "/" + bottom + []
+  prove blank_count(line[at + 1..]) == 0
+  prove word_at(line, at + 1, :before_value) is some(last)
+    and last.end == line.size
+    and is_literal(last, :number, divisor)
+  prove words_from(line, line.size, :after_digits) == some([])
 }
 
 // A dimension is never taken for a subtraction. Wherever it starts on a line, and however its
