@@ -61,10 +61,7 @@ proof fn same_fraction(tight: [u8], loose: [u8], at: Int) {
   claim if fraction_at(tight) is some(part) { (part.size <= at) == (bar < at) }
 
   same_start(tight, loose, at)
-  if bar < at {
-    still_spread(tight, loose, at, bar + 1)
-    same_start(tight[bar + 1..], loose[bar + 1..], at - bar - 1)
-  }
+  if bar < at { same_start(tight[bar + 1..], loose[bar + 1..], at - bar - 1) }
 }
 
 // An amount only differs if the slash was its fraction bar, and then what's left of it has no mark.
@@ -100,7 +97,6 @@ proof fn same_marked_inches(tight: [u8], loose: [u8], at: Int) {
   same_fraction(tight, loose, at)
   if amount_at(tight) is some(amount) and amount.size <= at {
     still_spread(tight, loose, at, amount.size)
-    same_start(tight[amount.size..], loose[amount.size..], at - amount.size)
   }
 }
 
@@ -188,9 +184,6 @@ proof fn same_word_after(tight: [u8], loose: [u8], at: Int, start: Int, position
     word_at(loose, start + 2, position)
       == Word { meaning: word.meaning, start: start + 2, end: word.end + 2 }
   }
-
-  prove loose[start + 2..] == tight[start..]
-  prove if start < tight.size { loose[start + 3..] == tight[start + 1..] }
 }
 
 proof fn same_words_after(tight: [u8], loose: [u8], at: Int, from: Int, position: Position) {
@@ -199,8 +192,6 @@ proof fn same_words_after(tight: [u8], loose: [u8], at: Int, from: Int, position
   claim if words_from(tight, from, position) is some(words) {
     words_from(loose, from + 2, position) is some(spaced) and mean_the_same(words, spaced)
   }
-
-  prove loose[from + 2..] == tight[from..]
 
   start = from + blank_count(tight[from..])
   same_word_after(tight, loose, at, start, position)
