@@ -99,45 +99,47 @@ A sheet of 100,000 names, each worked out from the one before, takes under a sec
 
 ## What's proved, and what's tested
 
+Reading each number and sign, arithmetic on fractions and rounding are each proved. Putting those steps together in the right order is only tested, and so is arithmetic on a slope, as in `slope(6:12, 10') + 1' 4"`. Below, a blank means a space or a tab.
+
 Proved, for every input:
 
 *Reading a line*
-- A comment can't hide the next line. Lines end with LF or CR LF, and one that holds any other line break gets an error.
-- A line is split into numbers, lengths, pitches, names and signs by the spelling rules above, which src/spelling.stet and src/spacing.stet set out for the prover. It's refused at that stage exactly when it breaks them, and nothing but blanks and a comment is skipped.
+- A line that holds a stray line break, such as a bare CR, gets an error, so a comment can't hide what comes after one.
+- A line is split into numbers, lengths, pitches, names and signs by the spelling rules above, and nothing but blanks and a comment is skipped. Its spelling is refused exactly when it breaks those rules. They're set out in full in src/spelling.stet and src/spacing.stet.
 - Each number, length and pitch is read at its exact value. `3-1/2"` is accepted as one length of three and a half inches, and `12" / 3/4` as one division by three quarters. The same goes for any other digits, as long as a mixed number's fraction is less than 1 and there's no 0 below a bar.
-- A hyphen only becomes subtraction if it has a space, a tab or an end of the line on each side. A slash only becomes division if it has the same, or comes after a name, a length or a `)`, or before a name, a function or a `(`.
-- If a slash is read as division, the line splits into the same numbers, lengths, pitches, names and signs with a blank put on each side of it. That leaves out a slash that touches a hyphen on its left, which has no value to divide.
+- A hyphen only becomes subtraction if it has a blank or an end of the line on each side. A slash only becomes division if it has the same, or comes after a name, a length or a `)`, or before a name, a function or a `(`.
+- Putting a blank on each side of a slash that divides doesn't change how the line is split. That leaves out `-/`, where there's no value to divide.
 - In a line that ends like `span/3/4`, with a name, a length or a `)` before the first slash, that slash divides and the `3/4` is one number, whatever its digits, as long as there's no 0 below the bar.
-- A dimension such as `8'-3"` or `8'-3 1/2"` is never taken for a subtraction, wherever it starts on the line. It's one length, worth exactly what it would be with a space for the hyphen, and it's refused if the hyphen has any blanks beside it. That's proved in so many words for feet in plain digits. Other whole feet, such as `8.0'`, are covered by the spelling rules.
+- A dimension such as `8'-3"` or `8'-3 1/2"` is never taken for a subtraction, wherever it starts on the line. It's one length, worth exactly what it would be with a space for the hyphen, and it's refused if the hyphen has any blanks beside it.
 - A `+` with a `-` touching it on its right is never taken for addition.
 
 *Working it out*
 - An operator is refused exactly when its units don't work out, it's given a pitch, or it divides by zero. Seeing that roots have cancelled to zero is only tested. `rise` and `slope` take only a pitch and a length that isn't negative.
 - Adding, subtracting, multiplying, dividing and negating fractions gives the exact result.
 - A rise is exactly its run times its pitch over 12. A slope isn't negative, and its square is exactly the sum of the squares of the run and the rise. Both are proved for a run that's a fraction or a single root, such as another slope. A run that's a sum of roots, or is divided by one, is only tested.
-- Nothing calls the rounding functions while a line is being worked out.
+- The program's rounding is never used while a line is being worked out.
 
 *Names*
-- A line that starts with a name and an `=`, with any blanks before either, counts as setting that name, whatever follows and in whatever capitals.
-- If it gets an answer, the name holds exactly the unrounded value that its expression has as a line by itself. If it gets any error, the name holds the place of that line and no value.
+- A line that starts with a name and an `=`, with any blanks before either, counts as setting that name, whatever follows and in whatever capitals. With any other character in place of those blanks, even a no-break space, it sets no name, and the older value stays.
+- If a line that sets a name gets an answer, the name holds exactly the unrounded value that its expression has as a line by itself. If it gets any error, the name loses its value, and remembers which line failed.
 - No line changes any name but the one that it sets.
 - A line that uses a name with no value, whether it failed or was never set, gets an error.
-- Where a name is used, its exact value is put among the line's steps. That it's put in the right order is only tested.
+- A line that uses a name looks up its exact value. That the value goes into the right place in the calculation is only tested.
 
 *Giving the answer*
 - A fraction rounds to the nearest mark, and a tie goes away from zero.
-- A value with roots in it rounds to the nearest mark too, and its sign is right. The prover has no irrational numbers, so what it shows is that the bounds on each sum of roots enclose that sum, and that the mark is nearest to every quotient of fractions within those bounds.
-- A printed length, after any minus sign, reads back by the same spelling rules as one length of exactly the rounded size. It has the minus sign just when it's below zero.
+- Once a value with roots in it has been worked out, it rounds to the nearest mark too, and its sign is right. The proof puts bounds on its roots, and shows that the mark is nearest to every fraction that those bounds allow.
+- A printed length, after any minus sign, reads back by the same spelling rules as one length of exactly the rounded size. It has the minus sign just when the rounded length is below zero.
 - If `--round-to 1/N` is accepted, it's read as N marks to the inch.
 
-The proofs are about calls that return, so they don't show that the program never panics, or that narrowing the bounds on a root comes to an end. They rest on two things that are checked on every call: that reducing a fraction leaves no remainder, and that a whole-number square root is right.
+The proofs don't show that the program never crashes, or that it finishes, let alone quickly. They rest on two things that are checked on every call: that reducing a fraction leaves no remainder, and that a whole-number square root is right.
 
 Only tested:
-- **Arithmetic on values with roots,** apart from multiplying single roots, and noticing when roots cancel to a fraction. Generated expressions are compared with a separate model that works to 200 decimal places. They branch on both sides of an operator, have decimals, divide by lengths and by sums of roots, and are steered onto a tie, or to within as little as 1e-80 of one.
-- **Precedence, parentheses, which tokens may follow which, and where an error points.** Every line of up to seven pieces, from a set of thirteen, is compared with a separate parser as far as its first misplaced piece, and so are longer generated ones. Where a spelling error points is tested by examples, and so is the advice that it gives.
+- **Arithmetic on values with roots,** such as adding to a slope or doubling it, and noticing when roots cancel to a fraction. Generated expressions are compared with a separate model that works to 200 decimal places. They branch on both sides of an operator, have decimals, divide by lengths and by sums of roots, and are steered onto a tie, or to within as little as 1e-80 of one.
+- **Precedence, parentheses, what may follow what on a line, and where an error points.** Every line of up to seven pieces, from a set of thirteen, is compared with a separate parser as far as its first misplaced piece, and so are longer generated ones. Where a spelling error points is tested by examples, and so is the advice that it gives.
 - **That splitting a calculation into named steps leaves its answer alone.** Generated sheets, in which names are set again and fail, are compared line by line with the same expressions written out in full. That also checks the line that an error gives for a failed name.
 - **That a line prints the same answer with and without blanks around its slash.** The proof stops at how the line is split. The answers are compared for any two of fifteen scraps of text on each side of a slash, and on longer generated lines.
-- **Joining the proved steps together:** that each operator and function is handed the right values, and that the rounding is handed the fraction that you picked.
+- **Joining the proved steps together:** that a good line gets an answer at all, that each operator and function is handed the right values, and that what's printed is that line's value, rounded to the fraction that you picked.
 - **How a plain number or a pitch prints,** and that printed fractions are in lowest terms.
 - **The command itself:** its files, options and exit codes, carrying names from line to line and from file to file, and splitting the input into lines. The exit code for a full disk was only tried by hand.
 - **That a line which had an answer before dimensions were accepted keeps it, or gets an error.** Beyond the examples in the tests, that was only tried by hand, on 300,000 generated lines through both versions. So were the rules that neither names nor slashes without blanks took any line's answer away.
