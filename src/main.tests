@@ -201,6 +201,37 @@ test "a slash that can't divide is pointed to" with scenarios {
   })
 }
 
+test "a divisor that reads two ways is refused at its bar or its hyphen" with scenarios {
+  with_tool(() => {
+    bars = run_command(
+      "",
+      input: "span = 24'\nspan/2/2\nspan/2/16\"\nspan/2/1'-4\"\n12'/3/4\nspan /2/2\nspan/ 2/2\n"
+        + "span/-2/2\n(span)/2/2\nspan/2 / 2\nspan/2 / 16\"\n",
+    )
+    expect bars.stdout == "span = 24' 0\"\n6' 0\"\n9\n" and bars.exit_code == 1
+    expect spots(bars) == ["2:7:", "3:7:", "4:7:", "5:6:", "6:8:", "7:8:", "8:8:", "9:9:"]
+
+    hyphens = run_command(
+      "",
+      input: "span = 24'\nspan/2-3/4\"\nspan/2-1/2\nspan/ -2-1/2\n8'/1-1/2\"\n"
+        + "run = span/2 - 3/4\"\nrun = span/2-3/4\"\nrun\n",
+    )
+    expect hyphens.stdout == "span = 24' 0\"\nrun = 11' 11-1/4\"\n" and hyphens.exit_code == 1
+    expect spots(hyphens) == ["2:7:", "3:7:", "4:9:", "5:5:", "7:13:", "8:1:"]
+  })
+}
+
+test "a divisor that reads one way keeps its answer" with scenarios {
+  with_tool(() => {
+    sheet = "span = 24'\nn = 2\n12' / 3/4\nspan / 2-3/4\"\nspan/(3/4)\nspan/2 3/4\"\n"
+      + "span/1'-4 1/2\"\nspan/1' 4-1/2\"\nspan/n/2\nspan/2/n\n3/4\"/2\n12' / 3/n\n"
+    expect run_command("", input: sheet) == CommandResult {
+      stdout: "span = 24' 0\"\nn = 2\n16' 0\"\n104-8/11\n32' 0\"\n104-8/11\n"
+        + "17-5/11\n17-5/11\n6' 0\"\n6' 0\"\n3/8\"\n2' 0\"\n",
+    }
+  })
+}
+
 const gable = "run = span / 2\nrafter = slope(pitch, run)\n"
 
 test "names carry over from file to file, and so do their failures" with scenarios {
