@@ -6,6 +6,7 @@ import ./roof { Function }
 import ./spacing {
   Meaning, Word, is_name_or_group_at, name_size, setting_of, word_at, words_from, words_of,
 }
+import ./spelling { digit_count }
 import ./value { Operator, Value }
 
 pub type Symbol =
@@ -41,6 +42,26 @@ pub spec fn stands_apart(line: [u8], span: Span) -> Bool {
 
 spec fn is_no_numerator(symbol: Symbol) -> Bool {
   symbol is :name(_) | :close | :literal(Value { kind: :length, .. })
+}
+
+// Whether the tokens end with a dividing slash that touches something, and then any minus signs.
+spec fn ends_with_tight_slash(line: [u8], tokens: [Token]) -> Bool {
+  last = tokens.last() else return false
+  if last.symbol is :minus_sign {
+    return ends_with_tight_slash(line, tokens[..tokens.size - 1])
+  }
+
+  last.symbol is :operator(:divide) and not stands_apart(line, last.span)
+}
+
+// Whether a reader could stop after a number's or a length's first digits, and take the rest of it
+// for a division or a subtraction.
+spec fn could_stop_short(line: [u8], token: Token) -> Bool {
+  if token.span.start > line.size { return false }
+  stop = token.span.start + digit_count(line[token.span.start..])
+  token.symbol is :literal(Value { kind: :number | :length, .. })
+    and stop < token.span.end
+    and line.get(stop) is some('/' | '-')
 }
 
 pub spec fn means(symbol: Symbol, meaning: Meaning) -> Bool {
@@ -101,6 +122,13 @@ pub fn tokenize(line: Str) -> List<Token> {
           or (at > 0 and is_no_numerator(result[at - 1].symbol))
           or is_name_or_group_at(line, token.span.end)
       }
+    }
+  }
+
+  // Where a slash divides without its blanks, there's no doubt where its divisor ends.
+  claim if succeeds {
+    every at, token in result {
+      if ends_with_tight_slash(line, result[..at]) { not could_stop_short(line, token) }
     }
   }
 

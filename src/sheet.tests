@@ -170,6 +170,19 @@ test "nor do they on a longer line" (seed: u64) {
   }
 }
 
+// Someone who leaves the blanks out around one operator may have done so around the next.
+test "an answer never depends on whether a tight slash's divisor stops at its first digits" {
+  start = each("n/", "8' /", "(1)/ ", "1 + n/2 * n/") + each("", "-", "--", "-- ") + each("2", "16")
+  few = scraps + [""]
+  for sign in ["/", "-"] {
+    for rest in few.flat_map(first => few.map(second => first + second)) {
+      line = start + sign + rest
+      answer = answer_with_n(line) else continue
+      expect (line, some(answer)) == (line, answer_with_n("{start} {sign} {rest}"))
+    }
+  }
+}
+
 test "a name that hasn't been set is pointed to" {
   expect outcome(each("wal", "0 * wal", "a = wal", "wal = wal", "wal(2)", "8' + 3 + wal"))
     == "[wal] wal hasn't been set"
