@@ -1,7 +1,7 @@
 # Notes
 
 ## Open questions about the spec
-- Is `span/2/3` a division by two thirds? I took it so, since `span / 2/3` is, and a fraction bar is never division. So `12'/3/4` is 16', and `span/2/2` is the whole span, though `span/n/2` goes left to right. Refusing such lines would be safer for someone who meant two divisions, but the ticket says that a slash after a name or a length divides.
+None.
 
 ## Rules that must always hold
 1. The hyphen in my mixed number is never taken for subtraction, and my fraction bar is never taken for division.
@@ -12,7 +12,7 @@
 6. Each calculation that I wrote gets an answer or is shown in an error. None goes missing silently.
 7. A dimension such as `8'-3"` is never taken for a subtraction, however its hyphen is spaced. I get that length or an error.
 8. `8'-3 1/2"` is worth exactly what `8' 3 1/2"` is, wherever it stands on the line.
-9. No line that had an answer gets a different one. It keeps its answer or gets an error, and neither names nor slashes without blanks take any line's answer away.
+9. No line that had an answer gets a different one. It keeps its answer, unless a rule that I asked for gives it an error.
 10. Splitting a calculation into named steps never changes its answer. A name is worth exactly what its expression was, roots and all, however it printed.
 11. Once a line that sets a name has failed, I get no answer from that name until I set it again, and never one from its older value.
 12. A slash that I may write without blanks never gives me a different answer from the one that I'd get with a blank on each side of it.
@@ -26,6 +26,7 @@
 - No error or example advises a spelling that's refused.
 - A hyphen with a space or an end of the line on each side is never a minus sign, so `- 3` and `2 * - 3` are refused, though `(- 3)` is -3.
 - `span/- 2` is refused at its hyphen, as `span / - 2` is.
+- The errors for `span/2/2` and `span/2-3/4"` show both meanings with `12'`, whatever the numbers were. They come ahead of any other fault in that divisor, as in `span/2/0` or `span/2-5/4"`. A pitch is no number or length, so `span/4-1/2:12` is refused at its first slash, for its units.
 - A minus sign isn't part of a name, a function or a `(`, so the slashes in `1/-bays` and `1/-(2)` still need their blanks.
 - A pitch's run has to come to 12, as in `6:12`, `6:12.0` or `6:24/2`. Neither a pitch nor a run can be negative, but either can be zero.
 - A plain number prints exactly, as a mixed number, whatever fraction was picked. One with a root in it prints to six decimal places after the word "about", and keeps its sign however small it is, as in `about -0.000000`. A pitch by itself prints as a pitch.

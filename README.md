@@ -42,13 +42,17 @@ Lengths print to the nearest 1/16". `--round-to` (or `-r`) takes any other 1/N, 
 
 **To divide one plain number by another, put a space on each side of the `/`.** Without spaces it's a fraction bar. A slash needs none after a name, a length or a `)`, or before a name, a function or a `(`. So `span/2`, `8'/2`, `wall/16"`, `span/-2`, `1/bays` and `3/(bays + 1)` all divide.
 
+**To divide by a fraction or a hyphenated mixed number, put a space on each side of the `/` too.** Otherwise `span/2/2` could be a quarter of the span or all of it, and `span/2-3/4"` could be a subtraction. So unless a slash has both spaces, the number or length after it, past any minus signs, may not begin with either. `span/(3/4)`, `span/2 3/4"` and `span/1'-4 1/2"` are fine.
+
 | This | Means |
 |-|-|
 | `3-1/2` | three and a half |
 | `3 - 1/2` | three less a half |
 | `8' 3"/2`, `8'-3"/2` | half of the whole 8' 3" |
-| `12' / 3/4`, `12'/3/4` | 12' divided by three quarters |
+| `12' / 3/4`, `12'/(3/4)` | 12' divided by three quarters |
 | `12' / 3 / 4`, `12'/3 / 4` | 12' divided by 3, and then by 4 |
+| `12' / 3/n` | 12' divided by 3, and then by `n`, since a name is never part of a fraction |
+| `12'/3/4`, `12'/ -3/4`, `12'/2-3/4"` | an error that points to the fraction's bar or the mixed number's hyphen |
 | `3 -1/2`, `3-1`, `8'-14"`, `7.5/2`, `3 /4`, `1/-bays` | an error that points to the hyphen or the slash |
 | `8' + -1/8"` | 8' plus a negative eighth |
 | `8' +- 1/8"`, `8' +-1/8"` | an error that points to the `+`, since it reads as a tolerance |
@@ -108,8 +112,8 @@ Proved, for every input:
 - A line is split into numbers, lengths, pitches, names and signs by the spelling rules above, and nothing but blanks and a comment is skipped. Its spelling is refused exactly when it breaks those rules. They're set out in full in src/spelling.stet and src/spacing.stet.
 - Each number, length and pitch is read at its exact value. `3-1/2"` is accepted as one length of three and a half inches, and `12" / 3/4` as one division by three quarters. The same goes for any other digits, as long as a mixed number's fraction is less than 1 and there's no 0 below a bar.
 - A hyphen only becomes subtraction if it has a blank or an end of the line on each side. A slash only becomes division if it has the same, or comes after a name, a length or a `)`, or before a name, a function or a `(`.
-- Putting a blank on each side of a slash that divides doesn't change how the line is split. That leaves out `-/`, where there's no value to divide.
-- In a line that ends like `span/3/4`, with a name, a length or a `)` before the first slash, that slash divides and the `3/4` is one number, whatever its digits, as long as there's no 0 below the bar.
+- If a line's spelling is accepted, putting a blank on each side of a slash that divides doesn't change how it's split. That leaves out `-/`, where there's no value to divide.
+- After a slash that divides without both its blanks, and any minus signs, no number or length is accepted that has a bar or a hyphen right after its first digits. So `span/3/4` and `span/2-3/4"` are refused, whatever their digits.
 - A dimension such as `8'-3"` or `8'-3 1/2"` is never taken for a subtraction, wherever it starts on the line. It's one length, worth exactly what it would be with a space for the hyphen, and it's refused if the hyphen has any blanks beside it.
 - A `+` with a `-` touching it on its right is never taken for addition.
 
@@ -138,7 +142,7 @@ Only tested:
 - **Arithmetic on values with roots,** such as adding to a slope or doubling it, and noticing when roots cancel to a fraction. Generated expressions are compared with a separate model that works to 200 decimal places. They branch on both sides of an operator, have decimals, divide by lengths and by sums of roots, and are steered onto a tie, or to within as little as 1e-80 of one.
 - **Precedence, parentheses, what may follow what on a line, and where an error points.** Every line of up to seven pieces, from a set of thirteen, is compared with a separate parser as far as its first misplaced piece, and so are longer generated ones. Where a spelling error points is tested by examples, and so is the advice that it gives.
 - **That splitting a calculation into named steps leaves its answer alone.** Generated sheets, in which names are set again and fail, are compared line by line with the same expressions written out in full. That also checks the line that an error gives for a failed name.
-- **That a line prints the same answer with and without blanks around its slash.** The proof stops at how the line is split. The answers are compared for any two of fifteen scraps of text on each side of a slash, and on longer generated lines.
+- **That a line prints the same answer with and without blanks around its slash,** where it may go without. The proof stops at how the line is split. The answers are compared for any two of fifteen scraps of text on each side of a slash, and on longer generated lines.
 - **Joining the proved steps together:** that a good line gets an answer at all, that each operator and function is handed the right values, and that what's printed is that line's value, rounded to the fraction that you picked.
 - **How a plain number or a pitch prints,** and that printed fractions are in lowest terms.
 - **The command itself:** its files, options and exit codes, carrying names from line to line and from file to file, and splitting the input into lines. The exit code for a full disk was only tried by hand.

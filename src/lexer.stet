@@ -23,7 +23,8 @@ pub data Token { symbol: Symbol, span: Span }
 // What a token comes after, which helps to settle what a hyphen or a slash means.
 pub type Position =
   | before_value
-  | after_digits  // After a plain number or a pitch, where a slash could be a fraction bar.
+  | after_tight_slash  // After a slash that divides without both its blanks, and any minus signs.
+  | after_digits       // After a plain number or a pitch, where a slash could be a fraction bar.
   | after_other_value
 
 // The start of a line that sets a name. `end` is just past the =.
@@ -148,7 +149,10 @@ pub fn tokenize(line: Str) -> List<Token> {
   spec var done: [Word] = []
   loop {
     invariant is_scanning(input, line) and are_words(tokens, done)
-    invariant position == (tokens.last()?.symbol.next_position() else :before_value)
+    invariant (position == :after_tight_slash) == ends_with_tight_slash(line, tokens)
+    invariant if position == :after_other_value {
+      tokens.last() is some(last) and is_no_numerator(last.symbol)
+    }
 
     invariant match words_from(line, input.offset(), position) {
       some(rest) => words_of(line) == done + rest
@@ -162,16 +166,18 @@ pub fn tokenize(line: Str) -> List<Token> {
     symbol = read_symbol(edit input, position)
     span = Span { start, end: input.offset() }
     spec done += if word_at(line, start, position) is some(word) { [word] } else { [] }
-    position = symbol.next_position()
+    position = position.after(symbol, has_gaps(line, span))
     tokens.push(Token { symbol, span })
   }
 }
 
-fn Symbol.next_position(self) -> Position {
-  match self {
+fn Position.after(self, symbol: Symbol, is_spaced: Bool) -> Position {
+  match symbol {
     :literal(value) if value.kind != :length => :after_digits
     :literal(_) | :name(_) | :close => :after_other_value
-    :operator(_) | :minus_sign | :open(_) | :comma => :before_value
+    :operator(:divide) if not is_spaced => :after_tight_slash
+    :minus_sign => self
+    :operator(_) | :open(_) | :comma => :before_value
   }
 }
 
@@ -187,7 +193,10 @@ fn read_symbol(edit input: Scanner, position: Position) -> Symbol {
       and means(result, expected.meaning)
   }
 
-  if literal.starts_literal(input.rest) { return :literal(literal.read(edit input)) }
+  if literal.starts_literal(input.rest) {
+    if position == :after_tight_slash { literal.refuse_ambiguous_divisor(input) }
+    return :literal(literal.read(edit input))
+  }
 
   start = input.offset()
   name = eat_name(edit input)
@@ -200,7 +209,7 @@ fn read_symbol(edit input: Scanner, position: Position) -> Symbol {
   }
 
   character = input.next() else panic("the caller has checked for the end of the line")
-  is_spaced = is_gap(input.text, start - 1) and is_gap(input.text, input.offset())
+  is_spaced = has_gaps(input.text, Span { start, end: input.offset() })
   match character {
     '(' => :open(none)
     ',' => :comma
@@ -214,7 +223,7 @@ fn read_symbol(edit input: Scanner, position: Position) -> Symbol {
     // A slash stands in for a blank here, so that span/- 2 is refused as span / - 2 is.
     '-' if input.text.get(start - 1) == '/' and is_gap(input.text, input.offset()) =>
       fail problem_since(input, start, nothing_to_subtract_from)
-    '-' if position == :before_value => :minus_sign
+    '-' if position is :before_value | :after_tight_slash => :minus_sign
     else => fail problem_since(input, start, complaint_about(character))
   }
 }
@@ -231,6 +240,10 @@ fn eat_name(edit input: Scanner) -> Str {
 
 fn starts_name_or_group(text: Str) -> Bool {
   after_blanks(text).get(0) is some('a'..='z' | 'A'..='Z' | '(')
+}
+
+fn has_gaps(line: Str, span: Span) -> Bool {
+  is_gap(line, span.start - 1) and is_gap(line, span.end)
 }
 
 fn is_gap(line: Str, at: Int) -> Bool {

@@ -17,9 +17,9 @@ test "spaces on both sides make an operator" {
 }
 
 test "a slash beside a name, a length or a parenthesis is a token, and a fraction bar isn't" {
-  expect outcome("12'/3/4") == "12'|/|3/4|"
+  expect outcome("3/4'/12") == "3/4'|/|12|"
   expect outcome("(1)/ 2") == "(|1|)|/|2|"
-  expect outcome("n2/3-1/2/n") == "n2|/|3-1/2|/|n|"
+  expect outcome("n2/3 1/2/n") == "n2|/|3 1/2|/|n|"
 }
 
 test "any other hyphen or slash after a value is ambiguous" {

@@ -10,7 +10,7 @@ import ./ratio { Ratio }
 import ./spelling {
   Amount, Literal, amount_at, blank_count, could_join_at, digit_count, foot_mark_size, fraction_at,
   inch_mark_size, inches_at, is_fraction_at, is_number_at, joinable_inches_at, literal_at,
-  marked_inches_at,
+  marked_inches_at, is_ambiguous_divisor_at,
 }
 import ./value { Value, pitch_run }
 
@@ -25,6 +25,11 @@ const hyphen_joins_nothing = `this hyphen is ambiguous: put a space on each side
 
 const dimension_or_subtraction =
   `this hyphen is ambiguous: write 8'-3" for one length, or 8' 0" - 3" to subtract`
+
+const fraction_or_division =
+  "this slash is ambiguous: write 12' / 3/4 to divide by a fraction, or 12' / 3 / 4 to divide twice"
+
+const mixed_number_or_subtraction = `this hyphen is ambiguous: write 12' / 2-3/4" to divide by a mixed number, or 12' / 2 - 3/4" to subtract`
 
 pub fn starts_literal(text: Str) -> Bool {
   claim result == is_number_at(text)
@@ -85,6 +90,25 @@ pub fn read(edit input: Scanner) -> Value {
   }
 
   Value { kind: :number, amount: :rational(amount) }
+}
+
+// Fails if a number or a length comes next that starts with a fraction or a hyphenated mixed
+// number. After a slash that lacks a blank, its bar or its hyphen could be an operator that lacks
+// them too.
+pub fn refuse_ambiguous_divisor(input: Scanner) {
+  proved require is_number_at(input.rest)
+  claim fails == is_ambiguous_divisor_at(input.rest)
+
+  rest = after_digits(input.rest)
+  fraction = rest.strip_prefix("-") else input.rest
+  if not starts_fraction(fraction) { return }
+
+  // Nothing can be divided by a pitch, however it's written.
+  if after_digits(after_digits(fraction)[1..]).starts_with(":") { return }
+
+  start = input.text.size - rest.size
+  message = if rest.starts_with("-") { mixed_number_or_subtraction } else { fraction_or_division }
+  fail Problem { span: Span { start, end: start + 1 }, message }
 }
 
 // Reads what follows a pitch's colon, and returns whether it's 12.
@@ -311,11 +335,17 @@ fn starts_fraction(text: Str) -> Bool {
   claim result == is_fraction_at(text)
 
   starts_with_digit(text)
-    and text[text.skip(0, digits)..].strip_prefix("/") is some(bottom)
+    and after_digits(text).strip_prefix("/") is some(bottom)
     and starts_with_digit(bottom)
 }
 
 fn starts_with_digit(text: Str) -> Bool { text.get(0) is some('0'..='9') }
+
+fn after_digits(text: Str) -> Str {
+  claim result == text.bytes[digit_count(text)..]
+
+  text[text.skip(0, digits)..]
+}
 
 pub fn after_blanks(text: Str) -> Str {
   claim result == text.bytes[blank_count(text)..]

@@ -12,8 +12,8 @@ const exit_unreadable_input: u8 = 2
 
 // Calculates exactly with feet, fractional inches and roof pitches, one expression to a line:
 //   8' 3-1/2" - 2 * 3/4"     (to subtract, - needs a space on each side)
-//   12'/2 * 7.5 / 3          (to divide, / needs them only between plain numbers)
-//   12'/3/4                  (divides by three quarters, since 3/4 is a fraction)
+//   12'/2 * 7.5 / 3          (to divide, / needs them between plain numbers)
+//   12' / 3/4 + 7' / 3-1/2   (and before a fraction or a hyphenated mixed number)
 //   rise(6:12, 10')          (the rise of a 6 in 12 pitch over a run of 10 feet)
 //   slope(6:12, 10')         (its sloping length)
 //   run = 24' 4-1/2"/2       (sets a name to the exact value)

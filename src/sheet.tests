@@ -94,7 +94,7 @@ test "a slash after a name or a ), or before a name, a function or a (, divides"
 }
 
 test "a name's last digit is no numerator, and a fraction after a slash is whole" {
-  expect outcomes(["a1 = 6", "a1/2", "a1/2/3", "1/2/a1"]) == ["a1 = 6", "3", "9", "1/12"]
+  expect outcomes(["a1 = 6", "a1/2", "a1 / 2/3", "1/2/a1"]) == ["a1 = 6", "3", "9", "1/12"]
 }
 
 test "a division without blanks is refused as one with them is" {
@@ -136,6 +136,13 @@ fn may_leave_out_blanks(before: Str, after: Str) -> Bool {
     or ["n", "rise", "("].any(start => after.trim_start().starts_with(start))
 }
 
+// Whether a divisor starts like 1/2 or 2-1/2, past any minus signs.
+fn needs_blanks(divisor: Str) -> Bool {
+  var shape = divisor.trim_chars(ascii_set(" -")).bytes.map(c => if c.is_digit() { '9' } else { c })
+  shape.dedup()
+  shape.starts_with("9/9") or shape.starts_with("9-9/9")
+}
+
 // Returns none if the line is refused.
 fn answer_with_n(line: Str) -> Text? {
   given = outcomes(["n = 7", "n2 = 5'", line], 1000)[2]
@@ -145,7 +152,14 @@ fn answer_with_n(line: Str) -> Text? {
 fn expect_blanks_change_nothing(before: Str, after: Str) {
   if not may_leave_out_blanks(before, after) { return }
   line = "{before}/{after}"
-  expect (line, answer_with_n(line)) == (line, answer_with_n("{before} / {after}"))
+  is_spaced = before.ends_with(" ") and after.starts_with(" ")
+  expected = if needs_blanks(after) and not is_spaced {
+    none
+  } else {
+    answer_with_n("{before} / {after}")
+  }
+
+  expect (line, answer_with_n(line)) == (line, expected)
 }
 
 test "blanks around a slash change no answer, with any two scraps on each side" {

@@ -4,7 +4,7 @@ import ./lexer { Position }
 import ./spacing { Word, name_size, position_after, word_at, words_from, words_of }
 import ./spelling {
   amount_at, blank_count, could_join_at, digit_count, foot_mark_size, fraction_at, inch_mark_size,
-  inches_at, is_fraction_at, is_number_at, literal_at, marked_inches_at,
+  inches_at, is_fraction_at, is_number_at, literal_at, marked_inches_at, is_ambiguous_divisor_at,
 }
 
 // If a line's slash is a word by itself, the line has the same words with a blank on each side of
@@ -156,6 +156,25 @@ proof fn same_literal(tight: [u8], loose: [u8], at: Int) {
   }
 }
 
+// The blanks can't make an earlier slash's divisor ambiguous.
+proof fn no_new_ambiguity(tight: [u8], loose: [u8], at: Int) {
+  require is_spread(tight, loose, at)
+  claim if is_ambiguous_divisor_at(loose) { is_ambiguous_divisor_at(tight) }
+
+  same_start(tight, loose, at)
+  whole = digit_count(tight)
+  top = if whole > 0 and tight[whole] == '-' { whole + 1 } else { 0 }
+  (part, loose_part, left) = (tight[top..], loose[top..], at - top)
+  still_spread(tight, loose, at, top)
+  same_start(part, loose_part, left)
+  same_fraction(part, loose_part, left)
+  bar = digit_count(part)
+  if bar < left {
+    still_spread(part, loose_part, left, bar + 1)
+    same_start(part[bar + 1..], loose_part[bar + 1..], left - bar - 1)
+  }
+}
+
 proof fn same_word_before(tight: [u8], loose: [u8], at: Int, start: Int, position: Position) {
   require is_spread(tight, loose, at), tight.get(at - 1) != '-', 0 <= start < at
   claim if word_at(tight, start, position) is some(word) and word.end <= at {
@@ -167,6 +186,7 @@ proof fn same_word_before(tight: [u8], loose: [u8], at: Int, start: Int, positio
   size = name_size(tight[start..])
   if is_number_at(tight[start..]) {
     same_literal(tight[start..], loose[start..], at - start)
+    no_new_ambiguity(tight[start..], loose[start..], at - start)
   } else if size > 0 {
     prove loose[start..][..size] == tight[start..][..size]
     still_spread(tight[start..], loose[start..], at - start, size)
@@ -177,26 +197,48 @@ proof fn same_word_before(tight: [u8], loose: [u8], at: Int, start: Int, positio
   }
 }
 
-proof fn same_word_after(tight: [u8], loose: [u8], at: Int, start: Int, position: Position) {
-  require is_spread(tight, loose, at), at < start <= tight.size
+// Past the slash, `loose` differs only in that its divisor may start in any way.
+spec fn is_eased(position: Position, eased: Position) -> Bool {
+  eased == position or (position == :after_tight_slash and eased == :before_value)
+}
+
+proof fn same_word_after(
+  tight: [u8],
+  loose: [u8],
+  at: Int,
+  start: Int,
+  position: Position,
+  eased: Position,
+) {
+  require is_spread(tight, loose, at), at < start <= tight.size, is_eased(position, eased)
   claim loose[start + 2..] == tight[start..]
   claim if word_at(tight, start, position) is some(word) {
-    word_at(loose, start + 2, position)
-      == Word { meaning: word.meaning, start: start + 2, end: word.end + 2 }
+    moved = Word { meaning: word.meaning, start: start + 2, end: word.end + 2 }
+    word_at(loose, start + 2, eased) == moved
+      and is_eased(position_after(tight, word, position), position_after(loose, moved, eased))
   }
 }
 
-proof fn same_words_after(tight: [u8], loose: [u8], at: Int, from: Int, position: Position) {
+proof fn same_words_after(
+  tight: [u8],
+  loose: [u8],
+  at: Int,
+  from: Int,
+  position: Position,
+  eased: Position,
+) {
   decreases tight.size - from
-  require is_spread(tight, loose, at), at < from <= tight.size
+  require is_spread(tight, loose, at), at < from <= tight.size, is_eased(position, eased)
   claim if words_from(tight, from, position) is some(words) {
-    words_from(loose, from + 2, position) is some(spaced) and mean_the_same(words, spaced)
+    words_from(loose, from + 2, eased) is some(spaced) and mean_the_same(words, spaced)
   }
 
   start = from + blank_count(tight[from..])
-  same_word_after(tight, loose, at, start, position)
-  if word_at(tight, start, position) is some(word) {
-    same_words_after(tight, loose, at, word.end, position_after(word.meaning))
+  same_word_after(tight, loose, at, start, position, eased)
+  if word_at(tight, start, position) is some(word)
+      and word_at(loose, start + 2, eased) is some(moved) {
+    next = position_after(tight, word, position)
+    same_words_after(tight, loose, at, word.end, next, position_after(loose, moved, eased))
   }
 }
 
@@ -206,7 +248,7 @@ proof fn no_word_behind(line: [u8], at: Int, from: Int, position: Position) {
   claim if words_from(line, from, position) is some(words) { not has_word_at(words, at) }
 
   if word_at(line, from + blank_count(line[from..]), position) is some(word) {
-    no_word_behind(line, at, word.end, position_after(word.meaning))
+    no_word_behind(line, at, word.end, position_after(line, word, position))
   }
 }
 
@@ -223,15 +265,23 @@ proof fn same_words(tight: [u8], loose: [u8], at: Int, from: Int, position: Posi
   if start == at {
     prove word_at(loose, at + 1, position)
       == Word { meaning: :operator(:divide), start: at + 1, end: at + 2 }
-    same_words_after(tight, loose, at, at + 1, :before_value)
+    slash = Word { meaning: :operator(:divide), start: at, end: at + 1 }
+    same_words_after(
+      tight,
+      loose,
+      at,
+      at + 1,
+      position_after(tight, slash, position),
+      :before_value,
+    )
     prove blank_count(loose[at + 2..]) == 1 + blank_count(loose[at + 3..])
     prove words_from(loose, at + 2, :before_value) == words_from(loose, at + 3, :before_value)
   } else if word_at(tight, start, position) is some(word) {
     if word.end <= at {
       same_word_before(tight, loose, at, start, position)
-      same_words(tight, loose, at, word.end, position_after(word.meaning))
+      same_words(tight, loose, at, word.end, position_after(tight, word, position))
     } else {
-      no_word_behind(tight, at, word.end, position_after(word.meaning))
+      no_word_behind(tight, at, word.end, position_after(tight, word, position))
     }
   }
 }

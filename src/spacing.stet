@@ -6,7 +6,7 @@ import ./roof { Function }
 import ./spelling {
   Amount, Literal, blank_count, blanks_end, feet_join_inches, inch_mark_size, is_blanks, is_digits,
   is_foot_mark, loose_hyphen_is_refused, starts_few_inches, is_number_at, literal_at,
-  fraction_is_one_number, mixed_number_is_one_number, whole_is_one_number,
+  fraction_is_one_number, mixed_number_is_one_number, whole_is_one_number, is_ambiguous_divisor_at,
 }
 import ./value { Kind, Operator }
 
@@ -38,16 +38,22 @@ pub spec fn is_name_or_group_at(line: [u8], at: Int) -> Bool {
   name_size(next) > 0 or next.get(0) == '('
 }
 
-pub spec fn position_after(meaning: Meaning) -> Position {
-  match meaning {
+spec fn is_spaced_at(line: [u8], at: Int) -> Bool {
+  is_blank_at(line, at - 1) and is_blank_at(line, at + 1)
+}
+
+pub spec fn position_after(line: [u8], word: Word, before: Position) -> Position {
+  match word.meaning {
     :name(_) | :close => :after_other_value
     :literal(literal) => if literal.kind == :length { :after_other_value } else { :after_digits }
+    :operator(:divide) if not is_spaced_at(line, word.start) => :after_tight_slash
+    :minus_sign => before
     else => :before_value
   }
 }
 
 spec fn sign_at(line: [u8], at: Int, position: Position) -> Meaning? {
-  is_spaced = is_blank_at(line, at - 1) and is_blank_at(line, at + 1)
+  is_spaced = is_spaced_at(line, at)
   match line.get(at) {
     some('(') => :open(none)
     some(',') => :comma
@@ -58,7 +64,7 @@ spec fn sign_at(line: [u8], at: Int, position: Position) -> Meaning? {
     some('/') if is_spaced or position == :after_other_value => :operator(:divide)
     some('/') if is_name_or_group_at(line, at + 1) => :operator(:divide)
     some('-') if line.get(at - 1) == '/' and is_blank_at(line, at + 1) => none
-    some('-') if position == :before_value => :minus_sign
+    some('-') if position is :before_value | :after_tight_slash => :minus_sign
     else => none
   }
 }
@@ -70,6 +76,7 @@ pub spec fn word_at(line: [u8], start: Int, position: Position) -> Word? {
   if start < 0 or start >= line.size { return none }
   text = line[start..]
   if is_number_at(text) {
+    if position == :after_tight_slash and is_ambiguous_divisor_at(text) { return none }
     literal = try literal_at(text)
     return Word { meaning: :literal(literal), start, end: start + literal.size }
   }
@@ -97,7 +104,7 @@ pub spec fn words_from(line: [u8], at: Int, position: Position) -> [Word]? {
   start = at + blank_count(line[at..])
   if line.get(start) is none | some('#') { return [] }
   word = try word_at(line, start, position)
-  [word] + try words_from(line, word.end, position_after(word.meaning))
+  [word] + try words_from(line, word.end, position_after(line, word, position))
 }
 
 pub spec fn words_of(line: [u8]) -> [Word]? { words_from(line, 0, :before_value) }
@@ -174,25 +181,16 @@ pub proof fn bar_is_not_division(inches: [u8], top: [u8], bottom: [u8]) {
     and is_literal(word, :length, length)
 }
 
-// So is span/3/4. If /3/4 ends a line, after a name, a length or a ), just its first slash divides.
-pub proof fn bar_after_slash_is_not_division(line: [u8], at: Int, top: [u8], bottom: [u8]) {
-  spec divisor = Fraction { top: value_of_digits(top, 10), bottom: value_of_digits(bottom, 10) }
-
-  require is_digits(top), is_digits(bottom), divisor.bottom > 0
+// But span/3/4 is refused. If /3/4 ends a line, after a name, a length or a ), it has no reading.
+pub proof fn bar_after_slash_is_refused(line: [u8], at: Int, top: [u8], bottom: [u8]) {
+  require is_digits(top), is_digits(bottom), value_of_digits(bottom, 10) > 0
   require line.get(at) == '/', line[at + 1..] == top + "/" + bottom
 
-  claim word_at(line, at, :after_other_value)
-    == Word { meaning: :operator(:divide), start: at, end: at + 1 }
-  claim words_from(line, at + 1, :before_value) is some([word])
-    and is_literal(word, :number, divisor)
+  claim words_from(line, at, :after_other_value) is none
 
-  fraction_is_one_number(top, bottom, [])
-  prove line[at + 1..] == top + "/" + bottom + []
+  prove is_ambiguous_divisor_at(top + "/" + bottom)
   prove blank_count(line[at + 1..]) == 0
-  prove word_at(line, at + 1, :before_value) is some(last)
-    and last.end == line.size
-    and is_literal(last, :number, divisor)
-  prove words_from(line, line.size, :after_digits) == some([])
+  prove words_from(line, at + 1, :after_tight_slash) is none
 }
 
 // A dimension is never taken for a subtraction. Wherever it starts on a line, and however its

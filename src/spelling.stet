@@ -170,6 +170,15 @@ pub spec fn literal_at(text: [u8]) -> Literal? {
   }
 }
 
+// Whether the text starts with a fraction or a hyphenated mixed number, and isn't a pitch.
+pub spec fn is_ambiguous_divisor_at(text: [u8]) -> Bool {
+  whole = digit_count(text)
+  part = if whole > 0 and text.get(whole) == '-' { text[whole + 1..] } else { text }
+  if not is_fraction_at(part) { return false }
+  below = part[digit_count(part) + 1..]
+  below.get(digit_count(below)) != ':'
+}
+
 // The lemmas below come at the first rule from the other side. They start from the digits that
 // someone writes, and say that the rules above accept them whole, at their schoolbook value.
 

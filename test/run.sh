@@ -58,4 +58,5 @@ diff expected out
 expect_exit 0 "$PROGRAM" --help
 expect_text out usage
 expect_text out 'run = '
-expect_text out 'only between plain numbers'
+expect_text out 'between plain numbers'
+expect_text out 'before a fraction or a hyphenated mixed number'
