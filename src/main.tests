@@ -271,6 +271,42 @@ test "names carry over from file to file, and so do their failures" with scenari
   })
 }
 
+test "a setting that's spoiled by a hidden character takes the older value away" with scenarios {
+  with_tool(() => {
+    spoiled = ["span\u{a0}= 20'", "\u{a0}span = 20'", "\u{feff}Span = 20'", "sp\u{200b}an = 20'"]
+    sheet = spoiled.map(line => "span = 24'\n{line}\nslope(6:12, span/2)\n").join("")
+      + "span = 24'\nspan += 1'\nspan\u{a0}20'\nrun\u{a0}= span/2\nspan\n"
+    result = run_command("", input: sheet)
+    expect result.stdout == "span = 24' 0\"\n".repeat(5) + "24' 0\"\n" and result.exit_code == 1
+    expect spots(result) == [
+      "2:5:", "3:13:", "5:1:", "6:13:", "8:1:", "9:13:", "11:3:", "12:13:", "14:7:", "15:5:",
+      "16:4:",
+    ]
+  })
+}
+
+test "a garage that's saved as UTF-16 isn't cut to the house's span" with scenarios {
+  with_tool(() => {
+    write_file("house.txt", "pitch = 5:12\nspan = 24'\n")
+    write_file("gable.txt", "slope(pitch, span/2)\n")
+    garage = each("", "\u{feff}", "\u{feff}# Garage\r\n") + "span = 20'" + each("\n", "\r\n")
+    is_big_endian = each(false, true)
+    var saved = List<u8>()
+    for c in garage.chars {
+      if is_big_endian { saved.put_be16(u16(Int(c))) } else { saved.put_le16(u16(Int(c))) }
+    }
+
+    write_file("garage.txt", saved)
+    result =
+      run_command("house.txt gable.txt garage.txt gable.txt - gable.txt", input: "span = 12'\n")
+    expect result.stdout == "pitch = 5:12\nspan = 24' 0\"\n13' 0\"\nspan = 12' 0\"\n6' 6\"\n"
+    expect result.exit_code == 1
+    expect result.stderr.contains(
+      "gable.txt:1:14: span has no value, because setting it failed at garage.txt:"
+    )
+  })
+}
+
 test "a missing garage isn't cut to the house's span" with scenarios {
   with_tool(() => {
     write_file("house.txt", "pitch = 9:12\nspan = 24'\n")
