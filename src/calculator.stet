@@ -6,7 +6,7 @@ import ./parser { Action, Step }
 import ./problem { Place, Problem, Span }
 import ./ratio { Parts, Ratio }
 import ./real { Real }
-import ./spacing { setting_of, words_of }
+import ./spacing { plain_part, setting_of, words_of }
 import ./value { Refusal, Value, pitch_run }
 
 const stray_line_break = "unexpected line break: a line has to end with LF or CR LF"
@@ -16,9 +16,9 @@ spec fn spans_lines(text: Str) -> Bool {
   any c in text.chars { c is '\n'..='\r' | '\u{85}' | '\u{2028}' | '\u{2029}' }
 }
 
-// Whether the line sets this name, in whatever capitals.
+// Whether the line sets this name or tries to, in whatever capitals.
 spec fn sets(line: Str, name: Str) -> Bool {
-  setting_of(line) is some(setting) and setting.name.lower_ascii() == name.lower_ascii().bytes
+  setting_of(plain_part(line)) is some(setting) and setting.name.lower_ascii() == name.lower_ascii().bytes
 }
 
 // The part of the line that's worked out.
@@ -38,10 +38,12 @@ pub fn answer(line: Str, place: Place, edit names: Names, per_inch: Parts) -> Te
     if sets(line, name) and fails { names.entry(name) is some(:failed(at)) and at == place }
   }
 
-  // One that succeeds leaves just what its expression is worth as a line by itself.
+  // One that succeeds has nothing hidden before its =, and leaves just what its expression is worth
+  // as a line by itself.
   claim every name: Text {
-    if sets(line, name) and succeeds and setting_of(line) is some(setting) {
-      names.entry(name) is some(:value(value))
+    if sets(line, name) and succeeds {
+      setting_of(line) is some(setting)
+        and names.entry(name) is some(:value(value))
         and value_of(line[setting.start..], old names) == value
     }
   }

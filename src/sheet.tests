@@ -261,12 +261,39 @@ test "any error on a line that sets a name takes its value away, until it's set 
   expect given[2..] == [no_value("Span", 2), "span = 1", "1"]
 }
 
+type Hidden = Char where it != '\t' and not (32 <= Int(it) <= 126)
+
+test "so does any character but a tab or printable ASCII, wherever it is" (
+  added: List<(u8, Hidden)>,
+) {
+  var characters = " Span_2\t= n".char_list()
+  for (at, hidden) in added {
+    characters.insert(at % (characters.size + 1), hidden)
+    line = characters.map(c => "{c}").join("")
+    given = outcomes(["n = 1", "span_2 = 24'", line, "span_2", "n"])
+    expect given[2].starts_with("[")
+    expect given[3..] == [no_value("span_2", 3), "1"]
+  }
+}
+
 test "a name whose first setting fails gives that line too" {
   expect outcomes(["", "span = *", "span"])[2] == no_value("span", 2)
 }
 
 test "other failed lines change no name" {
-  line = each("span +", "span-2 = 9'", "span 2 = 9'", "span += 1'", "a = span = 9'", "(span) = 9'")
+  line = each(
+    "span +",
+    "span-2 = 9'",
+    "span 2 = 9'",
+    "span += 1'",
+    "a = span = 9'",
+    "(span) = 9'",
+    "\u{1b}[Aspan = 9'",
+    "span\u{a0}+= 1'",
+    "span\u{a0}2 = 9'",
+    "sp\u{a0} an = 9'",
+    "\u{feff}# span = 9'",
+  )
   given = outcomes(["span = 24'", line, "span"])
   expect given[1].starts_with("[") and given[2] == `24' 0"`
 }

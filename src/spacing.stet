@@ -123,6 +123,9 @@ pub spec fn setting_of(line: [u8]) -> Setting? {
   Setting { name: text[..size], start: blank_count(line) + size + gap + 1 }
 }
 
+// The line with every character left out but tabs and printable ASCII.
+pub spec fn plain_part(line: [u8]) -> [u8] { line.filter(c => c == '\t' or 32 <= c <= 126) }
+
 // The first rule in so many words: whatever its digits are, a line like 3-1/2" is accepted as one
 // length, of three and a half inches.
 pub proof fn hyphen_is_not_subtraction(whole: [u8], top: [u8], bottom: [u8]) {
