@@ -14,7 +14,7 @@ None.
 8. `8'-3 1/2"` is worth exactly what `8' 3 1/2"` is, wherever it stands on the line.
 9. No line that had an answer gets a different one. It keeps its answer, unless a rule that I asked for gives it an error.
 10. Splitting a calculation into named steps never changes its answer. A name is worth exactly what its expression was, roots and all, however it printed.
-11. Once a line that sets a name has failed, I get no answer from that name until I set it again, and never one from its older value.
+11. Once a line that sets a name has failed, I get no answer from that name until I set it again, and never one from its older value. A line counts if it starts with the name and an `=` once everything but tabs and printable ASCII is left out.
 12. A slash that I may write without blanks never gives me a different answer from the one that I'd get with a blank on each side of it.
 
 ## Other rules

@@ -95,7 +95,8 @@ A line such as `run = (span - ridge)/2` gives a name to a length, a number or a 
 - **It's an ASCII letter, and then any such letters, digits and underscores.** Capitals don't matter. `rise` and `slope` are functions where a `(` follows, and otherwise ordinary names.
 - **It stands wherever a value in parentheses could,** and is never part of a number, a length or a pitch. So `wall - 3"` and `8' - plate` subtract, `wall/bays/2` divides twice, and `2n`, `n"`, `n:12`, `8' plate` and `wall-2` are errors. So are a name that hasn't been set, and an `=` anywhere else outside a comment.
 - **It can be set again,** as in `total = total + stud`. Names that were worked out from it earlier don't change.
-- **If a line that starts with a name and an `=` gets any error, that name has no value** until it's set again. Using it is an error that gives the file and line where setting it failed. Other failed lines change no name, and that includes `span += 1'` and `span 20'`.
+- **If a line that starts with a name and an `=` gets any error, that name has no value** until it's set again. Using it is an error that gives the file and line where setting it failed. A line counts if it starts that way once every character but tabs and printable ASCII is left out. So `span = 20'` with a no-break space or a byte order mark before its `=`, or saved as UTF-16, is refused and takes the older `span` away. Only a UTF-8 byte order mark at the very start of a file is skipped.
+- **Other failed lines change no name,** so later lines are answered from its older value. That includes `span += 1'`, `span 20'`, and `span = 20'` typed after an arrow key, which leaves printable characters such as `[A` in front of it.
 
 Several files are read in order as one sheet, and names carry over, so `framecalc house.txt gable.txt garage.txt gable.txt` works one sheet out for two buildings. Any of them may be `-` for standard input, so `framecalc house.txt -` lets you go on typing with its names. A file that can't be read stops the run there, with exit code 2.
 
@@ -124,7 +125,7 @@ Proved, for every input:
 - The program's rounding is never used while a line is being worked out.
 
 *Names*
-- A line that starts with a name and an `=`, with any blanks before either, counts as setting that name, whatever follows and in whatever capitals. With any other character in place of those blanks, even a no-break space, it sets no name, and the older value stays.
+- A line that starts with a name and an `=`, with any blanks before either, counts as setting that name, whatever follows and in whatever capitals. So does one that only starts that way once all but its tabs and printable ASCII is left out, and that one always gets an error.
 - If a line that sets a name gets an answer, the name holds exactly the unrounded value that its expression has as a line by itself. If it gets any error, the name loses its value, and remembers which line failed.
 - No line changes any name but the one that it sets.
 - A line that uses a name with no value, whether it failed or was never set, gets an error.
@@ -145,5 +146,5 @@ Only tested:
 - **That a line prints the same answer with and without blanks around its slash,** where it may go without. The proof stops at how the line is split. The answers are compared for any two of fifteen scraps of text on each side of a slash, and on longer generated lines.
 - **Joining the proved steps together:** that a good line gets an answer at all, that each operator and function is handed the right values, and that what's printed is that line's value, rounded to the fraction that you picked.
 - **How a plain number or a pitch prints,** and that printed fractions are in lowest terms.
-- **The command itself:** its files, options and exit codes, carrying names from line to line and from file to file, and splitting the input into lines. The exit code for a full disk was only tried by hand.
+- **The command itself:** its files, options and exit codes, carrying names from line to line and from file to file, and splitting the input into lines and decoding them, as when it's UTF-16. The exit code for a full disk was only tried by hand.
 - **That a line which had an answer before dimensions were accepted keeps it, or gets an error.** Beyond the examples in the tests, that was only tried by hand, on 300,000 generated lines through both versions. So were the rules that neither names nor slashes without blanks took any line's answer away.

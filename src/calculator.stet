@@ -6,7 +6,7 @@ import ./parser { Action, Step }
 import ./problem { Place, Problem, Span }
 import ./ratio { Parts, Ratio }
 import ./real { Real }
-import ./spacing { plain_part, setting_of, words_of }
+import ./spacing { hidden_setting_is_refused, plain_part, setting_of, words_of }
 import ./value { Refusal, Value, pitch_run }
 
 const stray_line_break = "unexpected line break: a line has to end with LF or CR LF"
@@ -18,7 +18,8 @@ spec fn spans_lines(text: Str) -> Bool {
 
 // Whether the line sets this name or tries to, in whatever capitals.
 spec fn sets(line: Str, name: Str) -> Bool {
-  setting_of(plain_part(line)) is some(setting) and setting.name.lower_ascii() == name.lower_ascii().bytes
+  setting_of(plain_part(line)) is some(setting)
+    and setting.name.lower_ascii() == name.lower_ascii().bytes
 }
 
 // The part of the line that's worked out.
@@ -58,19 +59,33 @@ pub fn answer(line: Str, place: Place, edit names: Names, per_inch: Parts) -> Te
     if mentions(expression_in(line), name) and not (old names).has_value(name) { fails }
   }
 
+  proof hidden_setting_is_refused(line)
+  work_out(line, edit names, per_inch) catch problem {
+    plain = plain_text(line)
+    if lexer.find_target(plain) is some(target) { names.set(target.name, :failed(place)) }
+    fail problem
+  }
+}
+
+// Changes no name if it fails.
+fn work_out(line: Str, edit names: Names, per_inch: Parts) -> Text? {
   target = lexer.find_target(line) else {
     refuse_line_break(line)
     return answer_text(try value_of(line, names), per_inch)
   }
 
-  value = value_after(line, target.end, names) catch problem {
-    names.set(target.name, :failed(place))
-    fail problem
-  }
-
+  value = value_after(line, target.end, names)
   text = "{target.name} = {answer_text(value, per_inch)}"
   names.set(target.name, :value(value))
   text
+}
+
+// Leaves out all but tabs and printable ASCII, and so whatever pasting, joining files or saving as
+// UTF-16 may have hidden in the line.
+fn plain_text(line: Str) -> Text {
+  claim result == plain_part(line)
+
+  line.bytes.filter(c => c is '\t' | ' '..='~').into_text() else panic("ASCII is always UTF-8")
 }
 
 // Works out what follows a name's =, which ends at `start`, as if it were a line by itself.

@@ -123,8 +123,10 @@ pub spec fn setting_of(line: [u8]) -> Setting? {
   Setting { name: text[..size], start: blank_count(line) + size + gap + 1 }
 }
 
+spec fn is_plain(byte: u8) -> Bool { byte == '\t' or 32 <= byte <= 126 }
+
 // The line with every character left out but tabs and printable ASCII.
-pub spec fn plain_part(line: [u8]) -> [u8] { line.filter(c => c == '\t' or 32 <= c <= 126) }
+pub spec fn plain_part(line: [u8]) -> [u8] { line.filter(c => is_plain(c)) }
 
 // The first rule in so many words: whatever its digits are, a line like 3-1/2" is accepted as one
 // length, of three and a half inches.
@@ -242,6 +244,30 @@ pub proof fn any_rest_sets_name(before: [u8], name: [u8], after: [u8], rest: [u8
   blanks_end(before, name + tail)
   blanks_end(after, "=" + rest)
   prove name_size(name + tail) == name.size
+}
+
+// A line that's accepted sets just what it would with all but its plain part left out.
+pub proof fn hidden_setting_is_refused(line: [u8]) {
+  claim setting_of(plain_part(line)) == setting_of(line)
+    or (setting_of(line) is none and words_of(line) is none)
+
+  start = blank_count(line)
+  end = start + name_size(line[start..])
+  next = end + blank_count(line[end..])
+  if next == line.size {
+    filter_all(line, c => is_plain(c))
+  } else if is_plain(line[next]) {
+    filter_all(line[..next + 1], c => is_plain(c))
+    filter_join(line[..next + 1], line[next + 1..], c => is_plain(c))
+    plain = plain_part(line)
+    prove plain[..next + 1] == line[..next + 1]
+    prove blank_count(plain) == start
+    prove name_size(plain[start..]) == end - start
+    prove blank_count(plain[end..]) == next - end
+  } else {
+    prove words_from(line, end, :after_other_value) is none
+    prove words_of(line) is none
+  }
 }
 
 spec fn is_literal(word: Word, kind: Kind, value: Fraction) -> Bool {
