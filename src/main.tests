@@ -232,6 +232,18 @@ test "a divisor that reads one way keeps its answer" with scenarios {
   })
 }
 
+test "a lumber grade isn't taken for a comment" with scenarios {
+  with_tool(() => {
+    result = run_command(
+      "",
+      input: "3 * 8' #2 + 2 * 10' #1\n16 #4 * 20'\n#2 rafters\n  #4 bar\n8' # #2 fir\n"
+        + "stud = 8' #fir, #2\nstud = 9'#2\nstud\n3 * 8' + 2 * 10' # 2 grades\n",
+    )
+    expect result.stdout == "8' 0\"\nstud = 8' 0\"\n44' 0\"\n" and result.exit_code == 1
+    expect spots(result) == ["1:8:", "2:4:", "7:10:", "8:1:"]
+  })
+}
+
 const gable = "run = span / 2\nrafter = slope(pitch, run)\n"
 
 test "names carry over from file to file, and so do their failures" with scenarios {
