@@ -6,7 +6,7 @@ import ./parser { Action, Step }
 import ./problem { Place, Problem, Span }
 import ./ratio { Parts, Ratio }
 import ./real { Real }
-import ./spacing { hidden_setting_is_refused, plain_part, setting_of, words_of }
+import ./spacing { has_grade, hidden_setting_is_refused, plain_part, setting_of, words_of }
 import ./value { Refusal, Value, pitch_run }
 
 const stray_line_break = "unexpected line break: a line has to end with LF or CR LF"
@@ -33,6 +33,9 @@ spec fn mentions(expression: [u8], name: [u8]) -> Bool {
 pub fn answer(line: Str, place: Place, edit names: Names, per_inch: Parts) -> Text? {
   // One answer never stands for several lines, so no calculation goes missing without an error.
   claim if spans_lines(line) { fails }
+
+  // Nor does the part of one that comes after a lumber grade or a rebar size.
+  claim if has_grade(line) { fails }
 
   // A line that sets a name and fails, for any reason, leaves its place instead of a value.
   claim every name: Text {

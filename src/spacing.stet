@@ -128,6 +128,11 @@ spec fn is_plain(byte: u8) -> Bool { byte == '\t' or 32 <= byte <= 126 }
 // The line with every character left out but tabs and printable ASCII.
 pub spec fn plain_part(line: [u8]) -> [u8] { line.filter(c => is_plain(c)) }
 
+// Whether the line's first # comes after more than blanks, and touches a digit, as in 8' #2.
+pub spec fn has_grade(line: [u8]) -> Bool {
+  line.find('#') is some(at) and blank_count(line) < at and line.get(at + 1) is some('0'..='9')
+}
+
 // The first rule in so many words: whatever its digits are, a line like 3-1/2" is accepted as one
 // length, of three and a half inches.
 pub proof fn hyphen_is_not_subtraction(whole: [u8], top: [u8], bottom: [u8]) {
