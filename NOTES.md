@@ -34,7 +34,8 @@ None.
 - A length under a foot prints with no feet. A longer one always shows its whole inches, as in `8' 0"` and `8' 0-1/2"`. One that rounds to zero has no minus sign.
 - Answers go to standard output and errors to standard error. Only one error is reported for a line, and a blank line or a comment prints nothing.
 - A bare CR, a vertical tab, a form feed, U+0085, U+2028 or U+2029 is refused as a stray line break, even in a comment, and ahead of any other error on its line.
-- What follows a name's `=` is read as if it were a line by itself, so `x =- 3` is refused as `- 3` is.
+- What follows a name's `=` is read as if it were a line by itself, so `x =- 3` is refused as `- 3` is. But the comment in `x = #2` follows the name, so that error points to the `#`.
+- The digits that a comment's `#` may not touch are 0 to 9, so `8' #½` and `8' #.5` are 8' and a comment.
 - A line's spelling is checked first, then its names and its grammar from left to right, and then its arithmetic. So `wall-2` points to the hyphen even if `wall` hasn't been set, and `8' + 3 + wall` points to `wall`.
 - If setting a name has failed more than once, using it gives the latest of those lines.
 - Standard input is called `<stdin>` in errors. A second `-` reads on from where the first ended, and counts its lines from 1 again.

@@ -61,6 +61,8 @@ Lengths print to the nearest 1/16". `--round-to` (or `-r`) takes any other 1/N, 
 
 `8' 31/2"` is refused, since it's almost surely `8' 3 1/2"` with its space lost: a fraction that's all of the inches after feet has to be less than 1. That check has two limits. With no feet in front, `31/2"` is 31 halves, because `5/4"` is a real board thickness. And nobody can tell `8' 11/16"` from `8' 1 1/16"` with its space lost, so it's eleven sixteenths.
 
+**`8' #2` is refused,** since the `#2` may be a lumber grade, as in `3 * 8' #2 + 2 * 10' #1`. A comment that follows anything but blanks on its line can't have a digit right after its opening `#`. Write `8' # #2 fir`. `#2 rafters` alone on a line is a comment.
+
 Lengths add to and subtract from lengths, and numbers from numbers. A length can be multiplied or divided by a number, and a length divided by a length is a number. Anything else, such as `8' + 3`, `2' * 4'` or arithmetic on a pitch, is an error. `6/12` is a fraction and never a pitch.
 
 Square roots are held exactly, and at the end they're worked out to as many places as it takes to settle the rounding. Long sums of them are quick, up to a thousand or so different pitches. But if one line multiplies or divides by many *sums* of slopes, the work multiplies with each new pitch: twelve take under a second, and eighteen take from ten seconds to a couple of minutes. Eighty that share eight pitches can take ten seconds too.
@@ -110,6 +112,7 @@ Proved, for every input:
 
 *Reading a line*
 - A line that holds a stray line break, such as a bare CR, gets an error, so a comment can't hide what comes after one.
+- So does a line whose first `#` follows anything but blanks and has a digit touching it on the right.
 - A line is split into numbers, lengths, pitches, names and signs by the spelling rules above, and nothing but blanks and a comment is skipped. Its spelling is refused exactly when it breaks those rules. They're set out in full in src/spelling.stet and src/spacing.stet.
 - Each number, length and pitch is read at its exact value. `3-1/2"` is accepted as one length of three and a half inches, and `12" / 3/4` as one division by three quarters. The same goes for any other digits, as long as a mixed number's fraction is less than 1 and there's no 0 below a bar.
 - A hyphen only becomes subtraction if it has a blank or an end of the line on each side. A slash only becomes division if it has the same, or comes after a name, a length or a `)`, or before a name, a function or a `(`.

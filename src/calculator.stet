@@ -1,4 +1,5 @@
 // Works out one line, from its text to its printed answer.
+import ./comment { grade_is_refused }
 import ./lexer
 import ./names { Names }
 import ./notation { spells_length }
@@ -62,6 +63,10 @@ pub fn answer(line: Str, place: Place, edit names: Names, per_inch: Parts) -> Te
     if mentions(expression_in(line), name) and not (old names).has_value(name) { fails }
   }
 
+  proof {
+    if has_grade(line) { grade_is_refused(line) }
+  }
+
   proof hidden_setting_is_refused(line)
   work_out(line, edit names, per_inch) catch problem {
     plain = plain_text(line)
@@ -94,6 +99,7 @@ fn plain_text(line: Str) -> Text {
 // Works out what follows a name's =, which ends at `start`, as if it were a line by itself.
 fn value_after(line: Str, start: Size, names: Names) -> Value {
   refuse_line_break(line)
+  lexer.refuse_grade(line, start)
   value = value_of(line[start..], names) catch problem { fail problem.moved_by(start) }
   value else fail Problem { span: Span { start, end: start }, message: parser.ends_early }
 }

@@ -1,7 +1,7 @@
 // Splits a line into tokens. This is where spacing settles what a hyphen or a slash means.
 import scan { Scanner }
 import ./literal { after_blanks, blanks, has_moved, is_worth, problem_since, skip_blanks }
-import ./problem { Span }
+import ./problem { Problem, Span }
 import ./roof { Function }
 import ./spacing {
   Meaning, Word, is_name_or_group_at, name_size, setting_of, word_at, words_from, words_of,
@@ -32,6 +32,9 @@ pub data Target { name: Str, end: Size }
 
 pub const nothing_to_subtract_from =
   "there's nothing to subtract from: a minus sign touches its value, as in -3"
+
+const grade_or_comment =
+  "this # is ambiguous: to start a comment, put a space after it, as in 8' # #2 fir"
 
 const name_bytes = ascii_set_where(c => c is 'a'..='z' | 'A'..='Z' | '0'..='9' | '_')
 
@@ -149,6 +152,7 @@ pub fn tokenize(line: Str) -> List<Token> {
   spec var done: [Word] = []
   loop {
     invariant is_scanning(input, line) and are_words(tokens, done)
+    invariant tokens.is_empty() == (input.offset() == 0)
     invariant (position == :after_tight_slash) == ends_with_tight_slash(line, tokens)
     invariant if position == :after_other_value {
       tokens.last() is some(last) and is_no_numerator(last.symbol)
@@ -160,7 +164,10 @@ pub fn tokenize(line: Str) -> List<Token> {
     }
 
     skip_blanks(edit input)
-    if input.is_at_end() or input.rest.starts_with("#") { return tokens }
+    if input.is_at_end() or input.rest.starts_with("#") {
+      if not tokens.is_empty() { refuse_grade(line, input.offset()) }
+      return tokens
+    }
 
     start = input.offset()
     symbol = read_symbol(edit input, position)
@@ -168,6 +175,18 @@ pub fn tokenize(line: Str) -> List<Token> {
     spec done += if word_at(line, start, position) is some(word) { [word] } else { [] }
     position = position.after(symbol, has_gaps(line, span))
     tokens.push(Token { symbol, span })
+  }
+}
+
+// Fails if a # that touches a digit is next from `at`, after any blanks. Unless it starts its line,
+// it may be a lumber grade, with more of the calculation to follow.
+pub fn refuse_grade(line: Str, at: Size) {
+  require at <= line.size
+
+  rest = after_blanks(line[at..])
+  if rest.starts_with("#") and rest.get(1) is some('0'..='9') {
+    start = line.size - rest.size
+    fail Problem { span: Span { start, end: start + 1 }, message: grade_or_comment }
   }
 }
 

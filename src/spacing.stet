@@ -96,12 +96,14 @@ pub spec fn word_at(line: [u8], start: Int, position: Position) -> Word? {
   Word { meaning: :open(function), start, end: start + parenthesis + 1 }
 }
 
-// The words from `at` to the end of the line or a comment, or none if any has to be refused.
+// The words from `at` to the end of the line or a comment, or none if any has to be refused. Past
+// the first word, so does a comment that starts with a digit.
 pub spec fn words_from(line: [u8], at: Int, position: Position) -> [Word]? {
   decreases line.size - at
 
   if at < 0 or at > line.size { return none }
   start = at + blank_count(line[at..])
+  if at > 0 and line.get(start) == '#' and line.get(start + 1) is some('0'..='9') { return none }
   if line.get(start) is none | some('#') { return [] }
   word = try word_at(line, start, position)
   [word] + try words_from(line, word.end, position_after(line, word, position))
