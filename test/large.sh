@@ -59,3 +59,25 @@ expect_last_answer "many names" "n100000 = 2778' 9-5/16\""
 # These fractions grow on every line. Reducing each one whole would take minutes.
 chain 20000 '* 99/100 + 1"'
 expect_last_answer "ever longer fractions" "n20000 = 8' 4\""
+
+# These sheets should take a second at most. The limit leaves room for a slow or busy machine.
+expect_quick_answer() {
+  timeout 10 "$PROGRAM" in > out || { echo "$1: failed, or took over ten seconds"; exit 1; }
+  expect_last_answer "$1" "$2"
+}
+
+gap="gap = 16\" * (12'/(slope(6:12, 10') + 1'-4\"))"
+
+{ echo "$gap"; yes 'gap = gap - gap/10' | head -n 18; } > in
+expect_quick_answer "each gap a tenth less" 'gap = 2-5/16"'
+
+{ echo "$gap"; echo 'mark = gap/2'; yes 'mark = mark + gap' | head -n 5000; } > in
+expect_quick_answer "a layout from half a gap" "mark = 6393' 7-3/4\""
+
+{
+  for i in $(seq 14); do echo "r$i = slope($i:12, 10')"; done
+  echo "all = $(seq -f 'r%g' -s ' + ' 14)"
+  for i in $(seq 14); do echo "s$i = 100' * (r$i/all)"; done
+  echo "s1/2 + $(seq -f 's%g' -s ' + ' 2 14)"
+} > in
+expect_quick_answer "shares with one halved" "97' 0-9/16\""
