@@ -62,3 +62,51 @@ test "quotients of sums follow the rules for fractions" (sums: [[Small; 4]; 3]) 
   expect b.div(c).div(b.div(c)) == exactly(1)
   expect b.div(c).add(c.add(b.neg()).div(c)) == exactly(1)
 }
+
+type Scale = one | half | minus_ten | root_two | root_seven
+
+fn Scale.value(self) -> Real {
+  match self {
+    :one => exactly(1)
+    :half => exactly(1, 2)
+    :minus_ten => exactly(-10)
+    :root_two => root(2)
+    :root_seven => root(7)
+  }
+}
+
+// The last two are the same sum, in different orders.
+type Divisor = one | first | second | second_reversed
+
+fn Divisor.value(self) -> Real {
+  match self {
+    :one => exactly(1)
+    :first => root(5).add(exactly(3))
+    :second => root(2).add(root(13).neg())
+    :second_reversed => root(13).neg().add(root(2))
+  }
+}
+
+type Change = add_share(Scale, Divisor) | add_own_part(Scale) | multiply(Scale) | divide(Scale)
+type Changes = List<Change> where it.size <= 16
+
+// A bottom that grew with each line is what would make a long sheet slow.
+test "however a total is added to and scaled, no sum is below its bar twice" (changes: Changes) {
+  (first, second) = (Divisor.first.value(), Divisor.second.value())
+  needed = [exactly(1), first, second, first.mul(second)]
+  var total = exactly(1).div(first)
+  for change in changes {
+    total = match change {
+      :add_share(scale, divisor) => exactly(1).div(divisor.value().mul(scale.value())).add(total)
+      :add_own_part(scale) => total.add(total.div(scale.value()))
+      :multiply(scale) => total.mul(scale.value())
+      :divide(scale) => total.div(scale.value())
+    }
+
+    // Squaring takes out any single root that the bottom has been multiplied by.
+    bottom = total.quotient().bottom
+    expect needed.any(
+      sum => bottom.mul(bottom).fraction_of(sum.mul(sum).quotient().top) is not none
+    )
+  }
+}
