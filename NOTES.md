@@ -39,4 +39,4 @@ None.
 - A line's spelling is checked first, then its names and its grammar from left to right, and then its arithmetic. So `wall-2` points to the hyphen even if `wall` hasn't been set, and `8' + 3 + wall` points to `wall`.
 - If setting a name has failed more than once, using it gives the latest of those lines.
 - Standard input is called `<stdin>` in errors. A second `-` reads on from where the first ended, and counts its lines from 1 again.
-- A line with many sums of slopes needn't be any quicker than README.md says.
+- A sheet that adds up and scales shares of a few sums of slopes takes a second at most, for some thousands of lines. A line with many sums of slopes, or a sheet whose fractions gain digits on every line, needn't be any quicker than README.md says.

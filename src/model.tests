@@ -389,6 +389,35 @@ test "quotients of sums of slopes round to their own side of a tie" (
   }
 }
 
+// These bottoms have some of their factors in common, in any order and at any scale.
+test "quotients that share sums of slopes agree with the model" (seed: u64) {
+  var builder = Builder { rng: random.new(seed), per_inch: 1_000_000_000_000 }
+  pitches = [builder.pitch(), builder.pitch()]
+  var sums = List<Expression>(), shares = List<Expression>()
+  for at in 0..3 {
+    slope = Side.slope.of(pitches[at % 2], builder.plain_length()) else return
+    sums.push(slope.plus(builder.plain_length()))
+  }
+
+  for _ in 0..3 {
+    var share = builder.plain_length()
+    for _ in 0..builder.rng.between(1, 3) {
+      side: Side = if builder.rng.chance(0.5) { :rise } else { :slope }
+      scaled = side.of(pitches[0], sums[builder.rng.below(3)]) else return
+      share = share.times(builder.plain_length().over(scaled) else return)
+    }
+
+    shares.push(share)
+  }
+
+  total = shares[0].plus(shares[1]).minus(shares[2])
+  expect_length(total, builder.per_inch)
+  for share in shares {
+    if share.over(total) is some(part) { expect_number(part) }
+    if shares[0].over(share) is some(part) { expect_number(part) }
+  }
+}
+
 test "a run beside zero is refused only if it's negative" (seed: u64) {
   var builder = Builder { rng: random.new(seed), per_inch: 16 }
   for depth in 0..deepest {

@@ -4,6 +4,7 @@ part proofs/real
 
 import big { Integer }
 import ./exact { Fraction, equal_product, over_one, square_of_product, times_one }
+import ./product { Product }
 import ./ratio { Parts, Ratio, sign_follows_value }
 import ./root { Root }
 import ./root_sum { RootSum, first_bits }
@@ -12,14 +13,14 @@ import ./root_sum { RootSum, first_bits }
 pub type Real = rational(Ratio) | irrational(Quotient)
 
 // Clearing the roots out of a bottom could double the top's size for each one, so they stay.
-pub type Quotient { top: RootSum, bottom: RootSum }
+pub type Quotient { top: RootSum, bottom: Product }
 
 // Whether this is a fraction or one square root, and not a sum of them.
 pub spec fn Real.is_single(self) -> Bool {
   match self {
     :rational(_) => true
     :irrational(quotient) =>
-      quotient.top.is_single() and quotient.bottom.has_square(Fraction { top: 1 })
+      quotient.top.is_single() and quotient.bottom.value.has_square(Fraction { top: 1 })
   }
 }
 
@@ -39,29 +40,23 @@ pub fn Real.sqrt(square: Ratio) -> Real {
   require square.sign() >= 0
   claim result.has_square(square.value())
 
-  simplify(RootSum.from_root(Root.sqrt(square)), one())
+  simplify(RootSum.from_root(Root.sqrt(square)), Product.one())
 }
 
-fn one() -> RootSum {
-  claim result.has_square(Fraction { top: 1 })
-
-  RootSum.from_ratio(Ratio.from_int(1))
-}
-
-fn simplify(take top: RootSum, take bottom: RootSum) -> Real {
-  claim if (old top).is_single() and (old bottom).has_square(Fraction { top: 1 }) {
+fn simplify(take top: RootSum, take bottom: Product) -> Real {
+  claim if (old top).is_single() and (old bottom).value.has_square(Fraction { top: 1 }) {
     result.has_square((old top).square())
   }
 
-  if top.fraction_of(bottom) is some(ratio) {
-    proof over_one(ratio.value().signed_square(), top.square(), bottom.square())
+  if top.fraction_of(bottom.value) is some(ratio) {
+    proof over_one(ratio.value().signed_square(), top.square(), bottom.value.square())
     return :rational(ratio)
   }
 
-  if bottom.simple_reciprocal() is some(reciprocal) {
+  if bottom.value.simple_reciprocal() is some(reciprocal) {
     scaled = top.mul(reciprocal)
     proof times_one(scaled.square(), top.square(), reciprocal.square())
-    return :irrational(Quotient { top: scaled, bottom: one() })
+    return :irrational(Quotient { top: scaled, bottom: Product.one() })
   }
 
   :irrational(Quotient { top, bottom })
@@ -69,11 +64,11 @@ fn simplify(take top: RootSum, take bottom: RootSum) -> Real {
 
 fn Real.quotient(self) -> Quotient {
   claim if @is_single() {
-    result.top.has_square(@square()) and result.bottom.has_square(Fraction { top: 1 })
+    result.top.has_square(@square()) and result.bottom.value.has_square(Fraction { top: 1 })
   }
 
   match self {
-    :rational(ratio) => Quotient { top: RootSum.from_ratio(ratio), bottom: one() }
+    :rational(ratio) => Quotient { top: RootSum.from_ratio(ratio), bottom: Product.one() }
     :irrational(quotient) => quotient
   }
 }
@@ -81,11 +76,11 @@ fn Real.quotient(self) -> Quotient {
 pub fn Real.is_zero(self) -> Bool { self is :rational(ratio) and ratio.is_zero() }
 
 pub spec fn Quotient.has_sign(self, sign: Int) -> Bool {
-  if @top.is_zero() or @bottom.is_zero() { return sign == 0 }
-  alike =
-    (@top.is_positive() and @bottom.is_positive()) or (@top.is_negative() and @bottom.is_negative())
-  opposite =
-    (@top.is_positive() and @bottom.is_negative()) or (@top.is_negative() and @bottom.is_positive())
+  if @top.is_zero() or @bottom.value.is_zero() { return sign == 0 }
+  alike = (@top.is_positive() and @bottom.value.is_positive())
+    or (@top.is_negative() and @bottom.value.is_negative())
+  opposite = (@top.is_positive() and @bottom.value.is_negative())
+    or (@top.is_negative() and @bottom.value.is_positive())
   (sign == 1 and alike) or (sign == -1 and opposite)
 }
 
@@ -101,7 +96,7 @@ pub fn Real.sign(self) -> Int {
       proof sign_follows_value(ratio.numerator)
       ratio.sign()
     }
-    :irrational(quotient) => quotient.top.sign() * quotient.bottom.sign()
+    :irrational(quotient) => quotient.top.sign() * quotient.bottom.value.sign()
   }
 }
 
@@ -118,8 +113,11 @@ pub fn Real.add(self, other: Real) -> Real {
 
   a = @quotient()
   b = other.quotient()
-  if a.bottom == b.bottom { return simplify(a.top.add(b.top), a.bottom) }
-  simplify(a.top.mul(b.bottom).add(b.top.mul(a.bottom)), a.bottom.mul(b.bottom))
+  if a.bottom.value == b.bottom.value { return simplify(a.top.add(b.top), a.bottom) }
+
+  // What the bottoms share only goes below the bar once, or a running total's would keep growing.
+  (a_only, b_only) = a.bottom.over(b.bottom)
+  simplify(a.top.mul(b_only.value).add(b.top.mul(a_only)), a.bottom.mul(b_only))
 }
 
 pub fn Real.mul(self, other: Real) -> Real {
@@ -135,12 +133,12 @@ pub fn Real.mul(self, other: Real) -> Real {
   b = other.quotient()
   top = a.top.mul(b.top)
   bottom = a.bottom.mul(b.bottom)
-  spec (top_square, bottom_square) = (top.square(), bottom.square())
+  spec (top_square, bottom_square) = (top.square(), bottom.value.square())
   product = simplify(top, bottom)
   prove if @is_single() and other.is_single() {
     product.has_square(@square().times(other.square()))
   } by {
-    times_one(bottom_square, a.bottom.square(), b.bottom.square())
+    times_one(bottom_square, a.bottom.value.square(), b.bottom.value.square())
     equal_product(top_square, a.top.square(), b.top.square(), @square(), other.square())
   }
 
@@ -151,10 +149,14 @@ pub fn Real.div(self, divisor: Real) -> Real {
   require not divisor.is_zero()
 
   if self is :rational(left) and divisor is :rational(right) { return :rational(left.div(right)) }
+  if divisor is :rational(ratio) { return @mul(:rational(Ratio.from_int(1).div(ratio))) }
 
   a = @quotient()
   b = divisor.quotient()
-  simplify(a.top.mul(b.bottom), a.bottom.mul(b.top))
+  (b_only, a_only) = b.bottom.over(a.bottom)
+  top = a.top.mul(b_only)
+  if b.top.simple_reciprocal() is some(reciprocal) { return simplify(top.mul(reciprocal), a_only) }
+  simplify(top, a_only.mul(Product.from_sum(b.top)))
 }
 
 // Whether top / bottom is within half a step of count / parts.
@@ -170,7 +172,9 @@ spec fn Quotient.might_be(self, candidate: Candidate, bits: Int) -> Bool {
   unit = candidate.unit
   unit > 0
     and @top.at_least(bits) * unit <= candidate.top <= @top.at_most(bits) * unit
-    and @bottom.at_least(bits) * unit <= candidate.bottom <= @bottom.at_most(bits) * unit
+    and @bottom.value.at_least(bits) * unit
+      <= candidate.bottom
+      <= @bottom.value.at_most(bits) * unit
 }
 
 // Whether `count` is nearest to all that the quotient might be, going by this many bits of each
@@ -222,7 +226,7 @@ fn Quotient.try_round(self, parts: Parts, bits: Size) -> Integer? {
   claim if result is some(count) { @is_settled(count.value(), parts, bits) }
 
   top = @top.bounds(bits)
-  bottom = @bottom.bounds(bits)
+  bottom = @bottom.value.bounds(bits)
   if bottom.low.sign() <= 0 and bottom.high.sign() >= 0 { return none }
 
   // The least and the greatest quotient are both among these four.

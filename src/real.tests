@@ -104,7 +104,7 @@ test "however a total is added to and scaled, no sum is below its bar twice" (ch
     }
 
     // Squaring takes out any single root that the bottom has been multiplied by.
-    bottom = total.quotient().bottom
+    bottom = total.quotient().bottom.value
     expect needed.any(
       sum => bottom.mul(bottom).fraction_of(sum.mul(sum).quotient().top) is not none
     )

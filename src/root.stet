@@ -39,6 +39,13 @@ pub fn Root.div(self, divisor: Root) -> Root {
   Root { signed_square: @signed_square.div(divisor.signed_square) }
 }
 
+// Their signs don't count.
+pub fn Root.is_larger_than(self, other: Root) -> Bool {
+  left = @signed_square.numerator.mul(other.signed_square.denominator)
+  right = other.signed_square.numerator.mul(@signed_square.denominator)
+  left.magnitude.compare(right.magnitude) > 0
+}
+
 // Returns the number as a fraction, or none if it's irrational.
 pub fn Root.to_ratio(self) -> Ratio? {
   claim if result is some(ratio) { ratio.value().signed_square().equals(@square()) }

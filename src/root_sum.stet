@@ -39,6 +39,12 @@ pub fn RootSum.from_ratio(number: Ratio) -> RootSum {
   RootSum.from_root(Root.from_ratio(number))
 }
 
+pub fn RootSum.one() -> RootSum {
+  claim result.has_square(Fraction { top: 1 })
+
+  RootSum.from_ratio(Ratio.from_int(1))
+}
+
 pub fn RootSum.is_zero(self) -> Bool { @roots.is_empty() }
 
 pub fn RootSum.neg(self) -> RootSum { RootSum { roots: @roots.map(root => root.neg()) } }
@@ -106,6 +112,24 @@ pub fn RootSum.fraction_of(self, divisor: RootSum) -> Ratio? {
   if @roots.size != divisor.roots.size { return none }
   (_, multiple) = try find_like(divisor.roots, @roots[0])
   if @add(divisor.mul(RootSum.from_ratio(multiple.neg()))).is_zero() { multiple } else { none }
+}
+
+// Returns self / divisor, if that's a fraction or a single root and neither of them is zero.
+pub fn RootSum.simple_multiple_of(self, divisor: RootSum) -> RootSum? {
+  if @roots.size != divisor.roots.size { return none }
+
+  // Multiplying every root by the same one leaves the largest the largest.
+  multiple = RootSum.from_root((try @largest()).div(try divisor.largest()))
+  if @add(divisor.mul(multiple.neg())).is_zero() { multiple } else { none }
+}
+
+fn RootSum.largest(self) -> Root? {
+  var largest = try @roots.first()
+  for root in @roots[1..] {
+    if root.is_larger_than(largest) { largest = root }
+  }
+
+  largest
 }
 
 // Returns 1 / self, if this is a single root.
