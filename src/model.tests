@@ -413,6 +413,7 @@ test "quotients that share sums of slopes agree with the model" (seed: u64) {
   total = shares[0].plus(shares[1]).minus(shares[2])
   expect_length(total, builder.per_inch)
   for share in shares {
+    if sums[0].over(sums[1]) is some(scale) { expect_length(share.times(scale), builder.per_inch) }
     if share.over(total) is some(part) { expect_number(part) }
     if shares[0].over(share) is some(part) { expect_number(part) }
   }

@@ -131,6 +131,12 @@ pub fn Real.mul(self, other: Real) -> Real {
 
   a = @quotient()
   b = other.quotient()
+  if a.may_cancel(b) or b.may_cancel(a) {
+    (a_top, b_bottom) = Product.from_sum(a.top).over(b.bottom)
+    (b_top, a_bottom) = Product.from_sum(b.top).over(a.bottom)
+    return simplify(a_top.mul(b_top), a_bottom.mul(b_bottom))
+  }
+
   top = a.top.mul(b.top)
   bottom = a.bottom.mul(b.bottom)
   spec (top_square, bottom_square) = (top.square(), bottom.value.square())
@@ -143,6 +149,11 @@ pub fn Real.mul(self, other: Real) -> Real {
   }
 
   product
+}
+
+// Whether this one's top could be a factor of the other's bottom.
+fn Quotient.may_cancel(self, other: Quotient) -> Bool {
+  @top.has_several_roots() and other.bottom.value.has_several_roots()
 }
 
 pub fn Real.div(self, divisor: Real) -> Real {

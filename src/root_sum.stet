@@ -46,6 +46,7 @@ pub fn RootSum.one() -> RootSum {
 }
 
 pub fn RootSum.is_zero(self) -> Bool { @roots.is_empty() }
+pub fn RootSum.has_several_roots(self) -> Bool { @roots.size > 1 }
 
 pub fn RootSum.neg(self) -> RootSum { RootSum { roots: @roots.map(root => root.neg()) } }
 

@@ -74,6 +74,9 @@ expect_quick_answer "each gap a tenth less" 'gap = 2-5/16"'
 { echo "$gap"; echo 'mark = gap/2'; yes 'mark = mark + gap' | head -n 5000; } > in
 expect_quick_answer "a layout from half a gap" "mark = 6393' 7-3/4\""
 
+{ echo "$gap"; yes 'gap = gap * (16"/(gap + 1"))' | head -n 40; } > in
+expect_quick_answer "a gap that's scaled by its own size" "gap = 1' 3\""
+
 {
   for i in $(seq 14); do echo "r$i = slope($i:12, 10')"; done
   echo "all = $(seq -f 'r%g' -s ' + ' 14)"
