@@ -21,7 +21,7 @@ Build it with `stet build -o framecalc`. Then give it files, or type at it, with
       8' + 6:12
          ^
 
-Lengths print to the nearest 1/16". `--round-to` (or `-r`) takes any other 1/N, or 1 for whole inches. A line with an error gets no answer, and the lines after it are still worked out. The exit code is 1 if any line had an error, 2 for a wrong option or input that can't be read, and 101 if the answers can't be written, as on a full disk.
+Lengths print to the nearest 1/16". `--round-to` (or `-r`) takes any other 1/N, or 1 for whole inches. If you give it more than once, the last one covers every file. A line with an error gets no answer, and the lines after it are still worked out. The exit code is 1 if any line had an error, 2 for a wrong option or input that can't be read, and 101 if the answers can't be written, as on a full disk.
 
 ## The language
 
@@ -65,7 +65,7 @@ Lengths print to the nearest 1/16". `--round-to` (or `-r`) takes any other 1/N, 
 
 Lengths add to and subtract from lengths, and numbers from numbers. A length can be multiplied or divided by a number, and a length divided by a length is a number. Anything else, such as `8' + 3`, `2' * 4'` or arithmetic on a pitch, is an error. `6/12` is a fraction and never a pitch.
 
-Square roots are held exactly, and at the end they're worked out to as many places as it takes to settle the rounding. Long sums of them are quick, up to a thousand or so different pitches. But if one line multiplies or divides by many *sums* of slopes, the work multiplies with each new pitch: twelve take under a second, and eighteen take from ten seconds to a couple of minutes. Eighty that share eight pitches can take ten seconds too.
+Square roots are held exactly, and at the end they're worked out to as many places as it takes to settle the rounding.
 
 ## Names
 
@@ -102,7 +102,25 @@ A line such as `run = (span - ridge)/2` gives a name to a length, a number or a 
 
 Several files are read in order as one sheet, and names carry over, so `framecalc house.txt gable.txt garage.txt gable.txt` works one sheet out for two buildings. Any of them may be `-` for standard input, so `framecalc house.txt -` lets you go on typing with its names. A file that can't be read stops the run there, with exit code 2.
 
-A sheet of 100,000 names, each worked out from the one before, takes under a second if its fractions stay short. If they gain digits on every line, all of those are kept. Taking 2/3 of the last name 100,000 times needs about 5 seconds and 2 GB of memory, and taking 99/100 about 16 seconds and 8 GB.
+## How long it takes
+
+A sheet of 100,000 names, each worked out from the one before, takes under a second if its fractions stay short, and 100,000 slopes take a second or two. Adding up, halving and scaling lengths that were divided by a few sums of slopes is quick too, and a layout of 5,000 such marks takes a fraction of a second.
+
+But nothing is rounded along the way, so **a value can grow until the run won't finish or memory runs out.** There's no limit and no warning. These times are rough, and were up to twice as long on some runs as on others.
+
+**Fractions that gain digits on every line** keep all of them. Multiplying a long fraction by a short one is fairly quick. Adding two long ones is slow, and so is printing one, as a plain number always prints in full.
+
+| From | Repeating | Takes |
+|-|-|-|
+| `x = 8'` | `x = x * 2/3` | 3 seconds for 100,000 lines, and 2 GB of memory if each sets a new name |
+| `x = 8'` | `x = x * 99/100` | a tenth of a second for 10,000 lines. 100,000 take 15 seconds, and 8 GB if each sets a new name |
+| `x = 8'` | `x = x - x/100` | 10 to 20 seconds for 10,000 lines, and minutes for 20,000 |
+| `x = 1` | `x = x * 2/3` | 2 seconds for 10,000 lines, and 10 for 20,000. 100,000 were stopped after 150 seconds |
+| `x = 3/2` | `x = x * x` | 3 seconds for 20 lines, and four times as long for each one more, so forty won't finish |
+
+**Multiplying or dividing by many *sums* of slopes** takes up to four times as long with each new pitch, on one line or over several. So does adding up lengths that were each divided by a different one. With a rafter and its tail at 4.5:12, 5.5:12 and so on, a product of ten takes half a second, twelve take 3 to 8 seconds and thirteen half a minute. Eighteen were stopped after 150 seconds, and at that rate would take hours. Eighty that share eight pitches can take over ten seconds.
+
+**Just adding slopes** takes under a second for 1,000 different pitches, and 3 seconds for 3,000.
 
 ## What's proved, and what's tested
 
@@ -148,6 +166,7 @@ Only tested:
 - **That splitting a calculation into named steps leaves its answer alone.** Generated sheets, in which names are set again and fail, are compared line by line with the same expressions written out in full. That also checks the line that an error gives for a failed name.
 - **That a line prints the same answer with and without blanks around its slash,** where it may go without. The proof stops at how the line is split. The answers are compared for any two of fifteen scraps of text on each side of a slash, and on longer generated lines.
 - **Joining the proved steps together:** that a good line gets an answer at all, that each operator and function is handed the right values, and that what's printed is that line's value, rounded to the fraction that you picked.
+- **That ordinary sheets are quick.** test/large.sh times four of them, and generated running totals are checked for growth. The times above were taken by hand.
 - **How a plain number or a pitch prints,** and that printed fractions are in lowest terms.
 - **The command itself:** its files, options and exit codes, carrying names from line to line and from file to file, and splitting the input into lines and decoding them, as when it's UTF-16. The exit code for a full disk was only tried by hand.
-- **That a line which had an answer before dimensions were accepted keeps it, or gets an error.** Beyond the examples in the tests, that was only tried by hand, on 300,000 generated lines through both versions. So were the rules that neither names nor slashes without blanks took any line's answer away.
+- **That a line which had an answer before dimensions were accepted keeps it, or gets an error.** Beyond the examples in the tests, that was only tried by hand, on 300,000 generated lines through both versions. So were the rules that neither names nor slashes without blanks took any line's answer away, and that refusing `span/2/2` and `8' #2` took away no others.

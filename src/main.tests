@@ -28,6 +28,14 @@ test "the user picks the fraction" with scenarios {
   })
 }
 
+test "the last fraction that's picked covers every file" with scenarios {
+  with_tool(() => {
+    write_file("seventh", "8' / 7")
+    expect run_command("-r 1/2 seventh -r 1/32 seventh")
+      == CommandResult { stdout: "1' 1-23/32\"\n1' 1-23/32\"\n" }
+  })
+}
+
 test "any other precision is refused" with scenarios {
   with_tool(() => {
     for precision in ["2", "16", "1/0", "3/8", "1/-2", "1/", "1/99999999999999999999"] {
