@@ -35,7 +35,7 @@ pub fn answer(line: Str, place: Place, edit names: Names, per_inch: Parts) -> Te
   // One answer never stands for several lines, so no calculation goes missing without an error.
   claim if spans_lines(line) { fails }
 
-  // Nor does the part of one that comes after a lumber grade or a rebar size.
+  // A lumber grade or a rebar size never cuts a calculation short.
   claim if has_grade(line) { fails }
 
   // A line that sets a name and fails, for any reason, leaves its place instead of a value.

@@ -1,11 +1,8 @@
 // The proof that a line's first # is where its words end, so that a grade there is refused. Like
-// slash.stet, it follows the rules from digits up to lines, and never runs.
+// slash.stet, it follows the rules from lengths up to lines, and never runs.
 import ./lexer { Position }
 import ./spacing { has_grade, position_after, setting_of, word_at, words_from, words_of }
-import ./spelling {
-  amount_at, blank_count, digit_count, foot_mark_size, fraction_at, inches_at, literal_at,
-  marked_inches_at,
-}
+import ./spelling { amount_at, blank_count, foot_mark_size, inches_at, literal_at }
 
 // What follows a name's = is refused too, unless it has no words at all.
 pub proof fn grade_is_refused(line: [u8]) {
@@ -16,56 +13,25 @@ pub proof fn grade_is_refused(line: [u8]) {
   if line.find('#') is some(hash) {
     words_reach_grade(line, hash, 0, :before_value)
     if setting_of(line) is some(setting) {
-      prove setting.start <= hash
       words_reach_grade(line[setting.start..], hash - setting.start, 0, :before_value)
     }
   }
 }
 
-// In each of these, there's a # at `hash`.
-proof fn fraction_stops(text: [u8], hash: Int) {
-  require text.get(hash) == '#'
-  claim if fraction_at(text) is some(fraction) { fraction.size <= hash }
-}
-
-proof fn amount_stops(text: [u8], hash: Int) {
-  require text.get(hash) == '#'
-  claim if amount_at(text) is some(amount) { amount.size <= hash }
-
-  fraction_stops(text, hash)
-  whole = digit_count(text)
-  gap = if text[whole] == '-' { 1 } else { blank_count(text[whole..]) }
-  fraction_stops(text[whole..][gap..], hash - whole - gap)
-}
-
-proof fn marked_inches_stop(text: [u8], hash: Int) {
-  require text.get(hash) == '#'
-  claim if marked_inches_at(text) is some(inches) { inches.size <= hash }
-
-  amount_stops(text, hash)
-}
-
+// Nothing that's read takes in a #.
 proof fn inches_stop(text: [u8], hash: Int) {
   require text.get(hash) == '#'
   claim if inches_at(text) is some(inches) { inches.size <= hash }
-
-  gap = if text[0] == '-' { 1 } else { blank_count(text) }
-  marked_inches_stop(text[gap..], hash - gap)
 }
 
 proof fn literal_stops(text: [u8], hash: Int) {
   require text.get(hash) == '#'
   claim if literal_at(text) is some(literal) { literal.size <= hash }
 
-  amount_stops(text, hash)
   if amount_at(text) is some(first) {
-    (rest, left) = (text[first.size..], hash - first.size)
-    if rest[0] == ':' {
-      amount_stops(rest[1..], left - 1)
-    } else {
-      mark = foot_mark_size(rest)
-      inches_stop(rest[mark..], left - mark)
-    }
+    rest = text[first.size..]
+    mark = foot_mark_size(rest)
+    inches_stop(rest[mark..], hash - first.size - mark)
   }
 }
 

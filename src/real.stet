@@ -139,12 +139,11 @@ pub fn Real.mul(self, other: Real) -> Real {
 
   top = a.top.mul(b.top)
   bottom = a.bottom.mul(b.bottom)
-  spec (top_square, bottom_square) = (top.square(), bottom.value.square())
+  spec top_square = top.square()
   product = simplify(top, bottom)
   prove if @is_single() and other.is_single() {
     product.has_square(@square().times(other.square()))
   } by {
-    times_one(bottom_square, a.bottom.value.square(), b.bottom.value.square())
     equal_product(top_square, a.top.square(), b.top.square(), @square(), other.square())
   }
 

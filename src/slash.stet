@@ -170,7 +170,6 @@ proof fn no_new_ambiguity(tight: [u8], loose: [u8], at: Int) {
   same_fraction(part, loose_part, left)
   bar = digit_count(part)
   if bar < left {
-    still_spread(part, loose_part, left, bar + 1)
     same_start(part[bar + 1..], loose_part[bar + 1..], left - bar - 1)
   }
 }

@@ -201,8 +201,6 @@ pub proof fn bar_after_slash_is_refused(line: [u8], at: Int, top: [u8], bottom: 
   claim words_from(line, at, :after_other_value) is none
 
   prove is_ambiguous_divisor_at(top + "/" + bottom)
-  prove blank_count(line[at + 1..]) == 0
-  prove words_from(line, at + 1, :after_tight_slash) is none
 }
 
 // A dimension is never taken for a subtraction. Wherever it starts on a line, and however its
@@ -261,18 +259,14 @@ pub proof fn hidden_setting_is_refused(line: [u8]) {
   start = blank_count(line)
   end = start + name_size(line[start..])
   next = end + blank_count(line[end..])
-  if next == line.size {
-    filter_all(line, c => is_plain(c))
-  } else if is_plain(line[next]) {
+  if next == line.size { return }
+
+  // All is plain up to where an = would be. Either that byte is too, or the line is refused there.
+  if is_plain(line[next]) {
     filter_all(line[..next + 1], c => is_plain(c))
     filter_join(line[..next + 1], line[next + 1..], c => is_plain(c))
-    plain = plain_part(line)
-    prove plain[..next + 1] == line[..next + 1]
-    prove blank_count(plain) == start
-    prove name_size(plain[start..]) == end - start
-    prove blank_count(plain[end..]) == next - end
+    prove plain_part(line)[..next + 1] == line[..next + 1]
   } else {
-    prove words_from(line, end, :after_other_value) is none
     prove words_of(line) is none
   }
 }
