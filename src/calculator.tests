@@ -1,13 +1,4 @@
-import ./helpers { answer_alone }
-
-// Returns the answer, or the part of the line that was refused and why.
-fn outcome(line: Str, per_inch: Parts = 16) -> Text {
-  text = answer_alone(line, per_inch) catch problem {
-    return "[{line[problem.span.start..problem.span.end]}] {problem.message}"
-  }
-
-  text else "no answer"
-}
+import ./helpers { answer_alone, outcome }
 
 test "a mixed number's hyphen isn't subtraction" {
   expect outcome(`3-1/2"`) == `3-1/2"`
@@ -327,7 +318,7 @@ test "a line break inside a line is pointed to, in a comment or out of one" {
     == "[{line_break}] unexpected line break: a line has to end with LF or CR LF"
 }
 
-test "a comment may hold anything else" {
+test "a comment may hold tabs, control characters and characters outside ASCII" {
   expect outcome("8' # a\t2×4 … \u{1b}\u{fffd}\u{2027}") == `8' 0"`
 }
 

@@ -108,7 +108,7 @@ fn written(pieces: [Piece]) -> Text { pieces.map(piece => piece.text).join(" ") 
 
 fn offset(pieces: [Piece], at: Size) -> Int { pieces[..at].sum(piece => piece.text.size + 1) }
 
-fn outcome(line: Str) -> Text {
+fn kind_or_spot(line: Str) -> Text {
   answer = answer_alone(line, 16) catch problem { return "error at {problem.span.start}" }
   text = answer else return "no answer"
   if text.ends_with("\"") { "length" } else if text.ends_with(":12") { "pitch" } else { "number" }
@@ -134,7 +134,7 @@ fn expect_agreement(pieces: [Piece]) -> Bool {
     }
   }
 
-  expect (line, outcome(line)) == (line, expected)
+  expect (line, kind_or_spot(line)) == (line, expected)
   can_go_on
 }
 
@@ -154,7 +154,7 @@ test "every line of up to seven pieces is answered, or refused at the right spot
 
 type Choices = List<u8> where it.size <= 24
 
-test "so is a longer line" (choices: Choices) {
+test "a long generated line is answered, or refused at the right spot" (choices: Choices) {
   var pieces = List<Piece>()
   for choice in choices {
     allowed = try_each_next(pieces)

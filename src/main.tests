@@ -36,7 +36,7 @@ test "the last fraction that's picked covers every file" with scenarios {
   })
 }
 
-test "any other precision is refused" with scenarios {
+test "a precision is refused unless it's 1 or 1/N" with scenarios {
   with_tool(() => {
     for precision in ["2", "16", "1/0", "3/8", "1/-2", "1/", "1/99999999999999999999"] {
       result = run_command("cuts -r {precision}")

@@ -29,7 +29,7 @@ test "a sum that's a fraction of another is recognized" {
   expect each(sum([8, 27]), sum([8]), sum([5, 7])).fraction_of(sum([2, 3])) is none
 }
 
-test "so is one that's a single root times another, in any order" {
+test "a sum that's a single root times another is recognized, in any order" {
   expect sum([8, 12]).simple_multiple_of(sum([3, 2])) == sum([4])
   expect sum([10, -15, 5]).simple_multiple_of(sum([-1, -2, 3])) == sum([-5])
   expect each(sum([10, -15]), sum([10, 21]), sum([10]), sum([])).simple_multiple_of(sum([2, 3]))

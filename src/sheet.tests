@@ -1,36 +1,14 @@
 // Tests sheets of several lines, which set names and use them.
 import random { Rng }
-import ./calculator
-import ./helpers { answer_alone }
-import ./names { Names }
-import ./problem { Place }
-import ./ratio { Parts }
-
-// Returns each line's answer, or the part of it that was refused and why.
-fn outcomes(lines: [Text], per_inch: Parts = 16) -> List<Text> {
-  var names = Names(), place = Place { file: "sheet", line: 0 }
-  lines.map(line => {
-    place.line += 1
-    text = calculator.answer(line, place, edit names, per_inch) catch problem {
-      return "[{line[problem.span.start..problem.span.end]}] {problem.message}"
-    }
-
-    text else "no answer"
-  })
-}
-
-// Returns the outcome of a line that comes after these four.
-fn outcome(line: Str) -> Text {
-  outcomes(["wall = 8'", `plate = 3"`, "n = 2", "ft = 1'", line])[4]
-}
+import ./helpers { answer_alone, outcome_with_names, outcomes }
 
 test "setting a name prints it as it was typed, and its answer" {
-  expect outcome(each("a=1'", " \ta \t= \t1'", "a = 1' # b = 2")) == `a = 1' 0"`
-  expect outcome("Top_Plate2 = 2 / 4") == "Top_Plate2 = 1/2"
-  expect outcome("pitch = 7:12") == "pitch = 7:12"
-  expect outcome("drop=-wall") == `drop = -8' 0"`
-  expect outcome(each("wall", "WALL", " (Wall) # = 9'")) == `8' 0"`
-  expect outcome("# wall = 9'") == "no answer"
+  expect outcome_with_names(each("a=1'", " \ta \t= \t1'", "a = 1' # b = 2")) == `a = 1' 0"`
+  expect outcome_with_names("Top_Plate2 = 2 / 4") == "Top_Plate2 = 1/2"
+  expect outcome_with_names("pitch = 7:12") == "pitch = 7:12"
+  expect outcome_with_names("drop=-wall") == `drop = -8' 0"`
+  expect outcome_with_names(each("wall", "WALL", " (Wall) # = 9'")) == `8' 0"`
+  expect outcome_with_names("# wall = 9'") == "no answer"
 }
 
 test "a name keeps its exact value, however it printed" {
@@ -49,31 +27,33 @@ test "a name keeps its exact value, however it printed" {
 }
 
 test "a name stands where a value in parentheses could" {
-  expect outcome(each(`wall - 3"`, "8' - plate", "wall - plate")) == `7' 9"`
-  expect outcome("WALL / 3/4") == `10' 8"`
-  expect outcome(each("wall+PLATE", "plate*n+wall + -plate")) == `8' 3"`
+  expect outcome_with_names(each(`wall - 3"`, "8' - plate", "wall - plate")) == `7' 9"`
+  expect outcome_with_names("WALL / 3/4") == `10' 8"`
+  expect outcome_with_names(each("wall+PLATE", "plate*n+wall + -plate")) == `8' 3"`
   expect outcomes([`both = 8' 3"`, "drop=-both", "2*-drop"])[2] == `16' 6"`
-  expect outcome("wall + n") == "[+] can't add a number to a length"
+  expect outcome_with_names("wall + n") == "[+] can't add a number to a length"
   expect outcomes(["pitch = 6:12", "-pitch"])[1] == "[-] a pitch can't be negative"
 }
 
 test "a name never becomes part of a number, a length or a pitch" {
-  expect outcome(each("2n", "2 n", "1/2n", "1.5n", "wall n")).starts_with("[n] expected +, -, *")
-  expect outcome("8' plate").starts_with("[plate] expected +, -, *")
-  expect outcome("8 ft").starts_with("[ft] expected +, -, *")
-  expect outcome("n 1/2").starts_with("[1/2] expected +, -, *")
-  expect outcome("n.5").starts_with("[.5] expected +, -, *")
-  expect outcome(`wall 3"`).starts_with(`[3"] expected +, -, *`)
-  expect outcome("n(2)").starts_with("[(] expected +, -, *")
-  expect outcome(`n"`).starts_with(`["] a foot or inch mark`)
-  expect outcome("n'").starts_with("['] a foot or inch mark")
-  expect outcome("n:12").starts_with("[:] a pitch is written")
-  expect outcome("6:n").starts_with("[6:] a pitch is inches of rise")
+  expect outcome_with_names(each("2n", "2 n", "1/2n", "1.5n", "wall n"))
+    .starts_with("[n] expected +, -, *")
+  expect outcome_with_names("8' plate").starts_with("[plate] expected +, -, *")
+  expect outcome_with_names("8 ft").starts_with("[ft] expected +, -, *")
+  expect outcome_with_names("n 1/2").starts_with("[1/2] expected +, -, *")
+  expect outcome_with_names("n.5").starts_with("[.5] expected +, -, *")
+  expect outcome_with_names(`wall 3"`).starts_with(`[3"] expected +, -, *`)
+  expect outcome_with_names("n(2)").starts_with("[(] expected +, -, *")
+  expect outcome_with_names(`n"`).starts_with(`["] a foot or inch mark`)
+  expect outcome_with_names("n'").starts_with("['] a foot or inch mark")
+  expect outcome_with_names("n:12").starts_with("[:] a pitch is written")
+  expect outcome_with_names("6:n").starts_with("[6:] a pitch is inches of rise")
 }
 
 test "a hyphen that touches a name is ambiguous" {
-  expect outcome(each("wall-2", `wall-3"`, "n-1/2", "n -2", "n- 2", "8'-plate", "3-n", "unset-2"))
-    .starts_with("[-] this hyphen is ambiguous")
+  expect outcome_with_names(
+    each("wall-2", `wall-3"`, "n-1/2", "n -2", "n- 2", "8'-plate", "3-n", "unset-2")
+  ).starts_with("[-] this hyphen is ambiguous")
 }
 
 test "a slash after a name or a ), or before a name, a function or a (, divides" {
@@ -90,7 +70,7 @@ test "a slash after a name or a ), or before a name, a function or a (, divides"
     ("2/(n + 1)", "2/3"),
     ("wall*2/slope(9:12, 8')", "1-3/5"),
   )
-  expect outcome(line.replace("/", slash)) == answer
+  expect outcome_with_names(line.replace("/", slash)) == answer
 }
 
 test "a name's last digit is no numerator, and a fraction after a slash is whole" {
@@ -98,15 +78,16 @@ test "a name's last digit is no numerator, and a fraction after a slash is whole
 }
 
 test "a division without blanks is refused as one with them is" {
-  expect outcome("wall/0") == "[/] can't divide by zero"
-  expect outcome("2/wall") == "[/] can't divide a number by a length"
-  expect outcome("wall/6:12") == "[/] can't divide a length by a pitch"
-  expect outcome("6:12/n") == "[/] can't divide a pitch by a number"
-  expect outcome(each("wall/", "wall/# 2")) == "[] expected a value, but the line ends"
-  expect outcome(each("/wall", "wall//n", "(/n)", "a =/n")) == "[/] expected a value here"
-  expect outcome("wall//2").starts_with("[/] this slash is ambiguous")
-  expect outcome("rise/2").starts_with("[rise] rise hasn't been set")
-  expect outcome(each("wall / - 2", "wall/- 2", "wall /-\t2", "wall/ - 2", "wall/-"))
+  expect outcome_with_names("wall/0") == "[/] can't divide by zero"
+  expect outcome_with_names("2/wall") == "[/] can't divide a number by a length"
+  expect outcome_with_names("wall/6:12") == "[/] can't divide a length by a pitch"
+  expect outcome_with_names("6:12/n") == "[/] can't divide a pitch by a number"
+  expect outcome_with_names(each("wall/", "wall/# 2")) == "[] expected a value, but the line ends"
+  expect outcome_with_names(each("/wall", "wall//n", "(/n)", "a =/n"))
+    == "[/] expected a value here"
+  expect outcome_with_names("wall//2").starts_with("[/] this slash is ambiguous")
+  expect outcome_with_names("rise/2").starts_with("[rise] rise hasn't been set")
+  expect outcome_with_names(each("wall / - 2", "wall/- 2", "wall /-\t2", "wall/ - 2", "wall/-"))
     == "[-] there's nothing to subtract from: a minus sign touches its value, as in -3"
 }
 
@@ -170,7 +151,7 @@ test "blanks around a slash change no answer, with any two scraps on each side" 
   }
 }
 
-test "nor do they on a longer line" (seed: u64) {
+test "blanks around a slash change no answer on a long generated line" (seed: u64) {
   var rng = random.new(seed), line = "n"
   for _ in 0..100 {
     at = rng.below(line.size + 1)
@@ -198,27 +179,28 @@ test "an answer never depends on whether a tight slash's divisor stops at its fi
 }
 
 test "a name that hasn't been set is pointed to" {
-  expect outcome(each("wal", "0 * wal", "a = wal", "wal = wal", "wal(2)", "8' + 3 + wal"))
-    == "[wal] wal hasn't been set"
-  expect outcome("wall2") == "[wall2] wall2 hasn't been set"
+  expect outcome_with_names(
+    each("wal", "0 * wal", "a = wal", "wal = wal", "wal(2)", "8' + 3 + wal")
+  ) == "[wal] wal hasn't been set"
+  expect outcome_with_names("wall2") == "[wall2] wall2 hasn't been set"
 }
 
 test "a name is spelled in ASCII, and starts with a letter" {
-  expect outcome("_a = 1") == "[_] unexpected character _"
-  expect outcome("façade = 1") == "[ç] unexpected character U+00E7"
+  expect outcome_with_names("_a = 1") == "[_] unexpected character _"
+  expect outcome_with_names("façade = 1") == "[ç] unexpected character U+00E7"
 }
 
-test "an = anywhere else is refused" {
+test "an = is refused unless it follows one name at the start of a line" {
   line =
     each("= 1", "1 = 1", "2x4 = 1", "wall 2 = 9'", "wall + ft =", "(a) = 1", "a == 1", "a = b = 1")
-  expect outcome(line).starts_with("[=] an = only goes after one name")
+  expect outcome_with_names(line).starts_with("[=] an = only goes after one name")
 }
 
 test "what follows the = is read as a line by itself" {
   line = each(`8' - 3"`, "8’ + 3", "- 3", "rise(6:12, n)", "(1", "1 +", "1 # a\rb")
-  expect outcome(line).starts_with("[")
-  expect outcome(each("a = {line}", "a={line}")) == outcome(line)
-  expect outcome(each("a =", "a = # none")) == "[] expected a value, but the line ends"
+  expect outcome_with_names(line).starts_with("[")
+  expect outcome_with_names(each("a = {line}", "a={line}")) == outcome_with_names(line)
+  expect outcome_with_names(each("a =", "a = # none")) == "[] expected a value, but the line ends"
 }
 
 const grade_or_comment =
@@ -231,20 +213,21 @@ test "a comment changes nothing, unless it starts with a digit after more than b
   rest = each("", " + 1'", " #2")
   for first in "0123456789 \t#./:-a½²".chars {
     is_grade = first.is_digit() and not before.is_blank()
-    expected = if is_grade { "{grade_or_comment}" } else { outcome(before) }
-    expect outcome("{before}#{first}{rest}") == expected
+    expected = if is_grade { "{grade_or_comment}" } else { outcome_with_names(before) }
+    expect outcome_with_names("{before}#{first}{rest}") == expected
   }
 }
 
 test "an earlier slip in spelling is pointed to ahead of a grade" {
-  expect outcome(each("wall-2 #2", "a = wall/2-1/2 #2")).starts_with("[-] this hyphen is ambiguous")
+  expect outcome_with_names(each("wall-2 #2", "a = wall/2-1/2 #2"))
+    .starts_with("[-] this hyphen is ambiguous")
 }
 
 test "rise and slope are functions just where a parenthesis follows" {
   expect outcomes(["slope = 5:12", "rise = rise(Slope, 12')", "slope (slope, 12')", "rise + rise"])
     == ["slope = 5:12", `rise = 5' 0"`, `13' 0"`, `10' 0"`]
-  expect outcome(each("Rise(6:12, wall)", "RISE\t(6:12, wall)")) == `4' 0"`
-  expect outcome("rise2(6:12, wall)") == "[rise2] rise2 hasn't been set"
+  expect outcome_with_names(each("Rise(6:12, wall)", "RISE\t(6:12, wall)")) == `4' 0"`
+  expect outcome_with_names("rise2(6:12, wall)") == "[rise2] rise2 hasn't been set"
 }
 
 test "a name can be set again to any kind, and earlier results stay as they were" {
@@ -282,7 +265,7 @@ test "any error on a line that sets a name takes its value away, until it's set 
 
 type Hidden = Char where it != '\t' and not (32 <= Int(it) <= 126)
 
-test "so does any character but a tab or printable ASCII, wherever it is" (
+test "a hidden character anywhere in a setting takes the name's value away" (
   added: List<(u8, Hidden)>,
 ) {
   var characters = " Span_2\t= n".char_list()
@@ -295,11 +278,11 @@ test "so does any character but a tab or printable ASCII, wherever it is" (
   }
 }
 
-test "a name whose first setting fails gives that line too" {
+test "using a name whose first setting failed gives the line where it did" {
   expect outcomes(["", "span = *", "span"])[2] == no_value("span", 2)
 }
 
-test "other failed lines change no name" {
+test "a failed line that doesn't start with a name and an = changes no name" {
   line = each(
     "span +",
     "span-2 = 9'",
