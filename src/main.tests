@@ -1,15 +1,53 @@
 // These tests run the real main on a simulated machine.
 import server/scenarios { CommandResult, run_command, start_command, write_file }
 
-const cuts = "# Wall A\n8' 1-1/8\" - 3 * 1-1/2\"  # stud\n\n(12' / 3/4 + -2.5\") / 7\n"
+const cuts = """
+  # Wall A
+  8' 1-1/8" - 3 * 1-1/2"  # stud
+
+  (12' / 3/4 + -2.5") / 7
+
+  """
 
 fn with_tool(scene: fn()) {
   scenarios.run(main, autostart: false, files: [("cuts", cuts)], scene)
 }
 
+// Ends each line with LF.
+fn text_of(lines: [Text]) -> Text { lines.map(line => "{line}\n").join("") }
+
+// What the command does with one line. Columns count characters from 1.
+pub type Reply = prints(Text) | error_at_column(Int) | nothing
+
+// Returns the line and column of each error.
+fn error_spots(result: CommandResult) -> List<Text> {
+  result.stderr.lines().filter_map(line => "{(try line.strip_prefix("<stdin>:")).cut(' ').0}")
+}
+
+// Types each row's line into the command. Expects just those replies, and the exit code that goes
+// with them.
+pub fn expect_sheet(rows: [(Text, Reply)], options: Str = "", line_end: Str = "\n") {
+  var input = "", answers = "", spots = List<Text>()
+  for at, (line, reply) in rows {
+    input += line + line_end
+    match reply {
+      :prints(answer) => answers += "{answer}\n"
+      :error_at_column(column) => spots.push("{at + 1}:{column}:")
+      :nothing => {}
+    }
+  }
+
+  with_tool(() => {
+    result = run_command(options, input: input)
+    expect result.stdout == answers
+    expect error_spots(result) == spots
+    expect result.exit_code == if spots.is_empty() { 0 } else { 1 }
+  })
+}
+
 test "each expression in a file or on standard input gets an answer" with scenarios {
   with_tool(() => {
-    answers = CommandResult { stdout: "7' 8-5/8\"\n2' 3-1/16\"\n" }
+    answers = CommandResult { stdout: text_of([`7' 8-5/8"`, `2' 3-1/16"`]) }
     expect run_command("cuts") == answers
     expect run_command("", input: cuts) == answers
     expect run_command("-", input: cuts) == answers
@@ -32,7 +70,7 @@ test "the last fraction that's picked covers every file" with scenarios {
   with_tool(() => {
     write_file("seventh", "8' / 7")
     expect run_command("-r 1/2 seventh -r 1/32 seventh")
-      == CommandResult { stdout: "1' 1-23/32\"\n1' 1-23/32\"\n" }
+      == CommandResult { stdout: text_of([`1' 1-23/32"`, `1' 1-23/32"`]) }
   })
 }
 
@@ -48,11 +86,28 @@ test "a precision is refused unless it's 1 or 1/N" with scenarios {
 
 test "a refused line is pointed to, and the others are still answered" with scenarios {
   with_tool(() => {
-    write_file("bad", "1'\n\n8' + 3\n2'")
+    write_file(
+      "bad",
+      """
+        1'
+
+        8' + 3
+        2'
+        """,
+    )
     expect run_command("bad") == CommandResult {
       exit_code: 1,
-      stdout: "1' 0\"\n2' 0\"\n",
-      stderr: "bad:3:4: can't add a number to a length\n  8' + 3\n     ^\n",
+      stdout: """
+        1' 0"
+        2' 0"
+
+        """,
+      stderr: """
+        bad:3:4: can't add a number to a length
+          8' + 3
+             ^
+
+        """,
     }
 
     expect run_command("", input: "1 +").stderr.starts_with("<stdin>:1:4: expected a value")
@@ -61,18 +116,33 @@ test "a refused line is pointed to, and the others are still answered" with scen
 
 test "two walls that are copied from a drawing are added up or refused" with scenarios {
   with_tool(() => {
-    write_file("walls", "24' - 4 1/2\" + 12' - 6\"\n24'-4 1/2\" + 12'-6\"\n")
+    write_file(
+      "walls",
+      """
+        24' - 4 1/2" + 12' - 6"
+        24'-4 1/2" + 12'-6"
+
+        """,
+    )
     expect run_command("walls") == CommandResult {
       exit_code: 1,
       stdout: "36' 10-1/2\"\n",
-      stderr: "walls:1:5: this hyphen is ambiguous: write 8'-3\" for one length, or 8' 0\" - 3\" to subtract\n"
-        + "  24' - 4 1/2\" + 12' - 6\"\n      ^\n",
-    }
+      stderr: """
+        walls:1:5: this hyphen is ambiguous: write 8'-3" for one length, or 8' 0" - 3" to subtract
+          24' - 4 1/2" + 12' - 6"
+              ^
 
-    expect run_command("", input: `8'-12"`).stderr.starts_with("<stdin>:1:3: ")
-    expect run_command("", input: `8' 31/2"`).stderr.starts_with("<stdin>:1:4: ")
-    expect run_command("", input: `8' +- 1/8"`).stderr.starts_with("<stdin>:1:4: ")
+        """,
+    }
   })
+}
+
+test "a miscopied dimension or a tolerance is pointed to" with scenarios {
+  expect_sheet([
+    (`8'-12"`, :error_at_column(3)),
+    (`8' 31/2"`, :error_at_column(4)),
+    (`8' +- 1/8"`, :error_at_column(4)),
+  ])
 }
 
 test "a file from Windows is read, and bytes that aren't UTF-8 only matter outside comments"
@@ -80,7 +150,7 @@ test "a file from Windows is read, and bytes that aren't UTF-8 only matter outsi
   with_tool(() => {
     write_file("windows", concat(["\u{feff}1\r\n2 # ", [0xbd], "\r\n3", [0xbd], "\r\n"]))
     result = run_command("windows")
-    expect result.stdout == "1\n2\n"
+    expect result.stdout == text_of(["1", "2"])
     expect result.stderr.starts_with("windows:3:2: unexpected character U+FFFD\n")
   })
 }
@@ -104,26 +174,39 @@ test "a missing file exits with 2" with scenarios {
 
 test "several files are read in order, and an error gives its own file and line" with scenarios {
   with_tool(() => {
-    write_file("first", "1\n2")
-    write_file("second", "\u{feff}3\n4 +\n")
-    expect run_command("first - first -", input: "5") == CommandResult { stdout: "1\n2\n5\n1\n2\n" }
+    write_file("first", text_of(["1", "2"]).trim_end())
+    write_file("second", text_of(["\u{feff}3", "4 +"]))
+    expect run_command("first - first -", input: "5")
+      == CommandResult { stdout: text_of(["1", "2", "5", "1", "2"]) }
     expect run_command("first second - first", input: "*") == CommandResult {
       exit_code: 1,
-      stdout: "1\n2\n3\n1\n2\n",
-      stderr: "second:2:4: expected a value, but the line ends\n  4 +\n     ^\n"
-        + "<stdin>:1:1: expected a value here\n  *\n  ^\n",
+      stdout: text_of(["1", "2", "3", "1", "2"]),
+      stderr: """
+        second:2:4: expected a value, but the line ends
+          4 +
+             ^
+        <stdin>:1:1: expected a value here
+          *
+          ^
+
+        """,
     }
   })
 }
 
 test "a file that can't be read stops the run there" with scenarios {
   with_tool(() => {
-    write_file("first", "1\n*\n")
+    write_file("first", text_of(["1", "*"]))
     expect run_command("first x cuts -", input: "2") == CommandResult {
       exit_code: 2,
       stdout: "1\n",
-      stderr: "first:2:1: expected a value here\n  *\n  ^\n"
-        + "framecalc: \"x\": no such file or folder\n",
+      stderr: """
+        first:2:1: expected a value here
+          *
+          ^
+        framecalc: "x": no such file or folder
+
+        """,
     }
   })
 }
@@ -162,103 +245,137 @@ test "README.md's gable sheet runs as shown" with scenarios {
   })
 }
 
-test "a sheet halves and spaces things without blanks around its slashes" with scenarios {
-  with_tool(() => {
-    roof = "span = 28'-6\"\nridge = 1-1/2\"\nrun = (span - ridge)/2\nspan/2 - ridge/2\n"
-      + "Rise(8:12, span/2)\nslope(5:12, span)/2\n"
-    expect run_command("", input: roof) == CommandResult {
-      stdout: "span = 28' 6\"\nridge = 1-1/2\"\nrun = 14' 2-1/4\"\n14' 2-1/4\"\n"
-        + "9' 6\"\n15' 5-1/4\"\n",
-    }
-
-    wall = "wall = 24'\nbays = 3\nwall/16\"\nwall/bays/2\nwall/bays*2\n1' + wall/bays\n"
-      + "1/bays\n3/(bays + 1)\nwall*2/slope(9:12, 8')\n"
-    expect run_command("", input: wall) == CommandResult {
-      stdout: "wall = 24' 0\"\nbays = 3\n18\n4' 0\"\n16' 0\"\n9' 0\"\n1/3\n3/4\n4-4/5\n",
-    }
-
-    stairs = "floor = 8' 11\"\nrisers = 14\nriser=floor/risers\nrisers*riser\n"
-      + "factor = slope(6:12, 1')/1'\n1/factor/factor\n"
-    expect run_command("", input: stairs) == CommandResult {
-      stdout: "floor = 8' 11\"\nrisers = 14\nriser = 7-5/8\"\n8' 11\"\n"
-        + "factor = about 1.118034\n4/5\n",
-    }
-  })
+test "a roof's span is halved without blanks around the slashes" with scenarios {
+  expect_sheet([
+    (`span = 28'-6"`, :prints(`span = 28' 6"`)),
+    (`ridge = 1-1/2"`, :prints(`ridge = 1-1/2"`)),
+    ("run = (span - ridge)/2", :prints(`run = 14' 2-1/4"`)),
+    ("span/2 - ridge/2", :prints(`14' 2-1/4"`)),
+    ("Rise(8:12, span/2)", :prints(`9' 6"`)),
+    ("slope(5:12, span)/2", :prints(`15' 5-1/4"`)),
+  ])
 }
 
-// Returns the line and column of each error.
-fn spots(result: CommandResult) -> List<Text> {
-  result.stderr.lines().filter_map(line => "{(try line.strip_prefix("<stdin>:")).cut(' ').0}")
+test "a wall is divided into bays without blanks around the slashes" with scenarios {
+  expect_sheet([
+    ("wall = 24'", :prints(`wall = 24' 0"`)),
+    ("bays = 3", :prints("bays = 3")),
+    (`wall/16"`, :prints("18")),
+    ("wall/bays/2", :prints(`4' 0"`)),
+    ("wall/bays*2", :prints(`16' 0"`)),
+    ("1' + wall/bays", :prints(`9' 0"`)),
+    ("1/bays", :prints("1/3")),
+    ("3/(bays + 1)", :prints("3/4")),
+    ("wall*2/slope(9:12, 8')", :prints("4-4/5")),
+  ])
+}
+
+test "dividing without blanks keeps a riser or a root exact" with scenarios {
+  expect_sheet([
+    (`floor = 8' 11"`, :prints(`floor = 8' 11"`)),
+    ("risers = 14", :prints("risers = 14")),
+    ("riser=floor/risers", :prints(`riser = 7-5/8"`)),
+    ("risers*riser", :prints(`8' 11"`)),
+    ("factor = slope(6:12, 1')/1'", :prints("factor = about 1.118034")),
+    ("1/factor/factor", :prints("4/5")),
+  ])
 }
 
 test "a slash that can't divide is pointed to" with scenarios {
-  with_tool(() => {
-    meaningless = run_command(
-      "",
-      input: "span = 24'\nrun = span/2\nrun = span/0\nrun\n2/span\nspan/6:12\n"
-        + "span/\n/span\nspan//2\nspan/4\n",
-    )
-    expect meaningless.exit_code == 1
-    expect meaningless.stdout == "span = 24' 0\"\nrun = 12' 0\"\n6' 0\"\n"
-    expect spots(meaningless) == ["3:11:", "4:1:", "5:2:", "6:5:", "7:6:", "8:1:", "9:6:"]
-
-    ambiguous =
-      run_command("", input: "wall = 8'\n7.5/2\n3 /4\n3/ 4\n6:12/2\nwall-2\n7.5 / 2\n(7.5)/2\n")
-    expect ambiguous.exit_code == 1 and ambiguous.stdout == "wall = 8' 0\"\n3-3/4\n3-3/4\n"
-    expect spots(ambiguous) == ["2:4:", "3:3:", "4:2:", "5:1:", "6:5:"]
-  })
+  expect_sheet([
+    ("span = 24'", :prints(`span = 24' 0"`)),
+    ("run = span/2", :prints(`run = 12' 0"`)),
+    ("run = span/0", :error_at_column(11)),
+    ("run", :error_at_column(1)),
+    ("2/span", :error_at_column(2)),
+    ("span/6:12", :error_at_column(5)),
+    ("span/", :error_at_column(6)),
+    ("/span", :error_at_column(1)),
+    ("span//2", :error_at_column(6)),
+    ("span/4", :prints(`6' 0"`)),
+  ])
 }
 
-test "a divisor that reads two ways is refused at its bar or its hyphen" with scenarios {
-  with_tool(() => {
-    bars = run_command(
-      "",
-      input: "span = 24'\nspan/2/2\nspan/2/16\"\nspan/2/1'-4\"\n12'/3/4\nspan /2/2\nspan/ 2/2\n"
-        + "span/-2/2\n(span)/2/2\nspan/2 / 2\nspan/2 / 16\"\n",
-    )
-    expect bars.stdout == "span = 24' 0\"\n6' 0\"\n9\n" and bars.exit_code == 1
-    expect spots(bars) == ["2:7:", "3:7:", "4:7:", "5:6:", "6:8:", "7:8:", "8:8:", "9:9:"]
-
-    hyphens = run_command(
-      "",
-      input: "span = 24'\nspan/2-3/4\"\nspan/2-1/2\nspan/ -2-1/2\n8'/1-1/2\"\n"
-        + "run = span/2 - 3/4\"\nrun = span/2-3/4\"\nrun\n",
-    )
-    expect hyphens.stdout == "span = 24' 0\"\nrun = 11' 11-1/4\"\n" and hyphens.exit_code == 1
-    expect spots(hyphens) == ["2:7:", "3:7:", "4:9:", "5:5:", "7:13:", "8:1:"]
-  })
+test "a slash or a hyphen that lacks the blanks it needs is pointed to" with scenarios {
+  expect_sheet([
+    ("wall = 8'", :prints(`wall = 8' 0"`)),
+    ("7.5/2", :error_at_column(4)),
+    ("3 /4", :error_at_column(3)),
+    ("3/ 4", :error_at_column(2)),
+    ("6:12/2", :error_at_column(1)),
+    ("wall-2", :error_at_column(5)),
+    ("7.5 / 2", :prints("3-3/4")),
+    ("(7.5)/2", :prints("3-3/4")),
+  ])
 }
 
-test "a divisor that reads one way keeps its answer" with scenarios {
-  with_tool(() => {
-    sheet = "span = 24'\nn = 2\n12' / 3/4\nspan / 2-3/4\"\nspan/(3/4)\nspan/2 3/4\"\n"
-      + "span/1'-4 1/2\"\nspan/1' 4-1/2\"\nspan/n/2\nspan/2/n\n3/4\"/2\n12' / 3/n\n"
-    expect run_command("", input: sheet) == CommandResult {
-      stdout: "span = 24' 0\"\nn = 2\n16' 0\"\n104-8/11\n32' 0\"\n104-8/11\n"
-        + "17-5/11\n17-5/11\n6' 0\"\n6' 0\"\n3/8\"\n2' 0\"\n",
-    }
-  })
+test "a divisor that reads two ways is refused at its bar" with scenarios {
+  expect_sheet([
+    ("span = 24'", :prints(`span = 24' 0"`)),
+    ("span/2/2", :error_at_column(7)),
+    (`span/2/16"`, :error_at_column(7)),
+    (`span/2/1'-4"`, :error_at_column(7)),
+    ("12'/3/4", :error_at_column(6)),
+    ("span /2/2", :error_at_column(8)),
+    ("span/ 2/2", :error_at_column(8)),
+    ("span/-2/2", :error_at_column(8)),
+    ("(span)/2/2", :error_at_column(9)),
+    ("span/2 / 2", :prints(`6' 0"`)),
+    (`span/2 / 16"`, :prints("9")),
+  ])
+}
+
+test "a divisor that reads two ways is refused at its hyphen" with scenarios {
+  expect_sheet([
+    ("span = 24'", :prints(`span = 24' 0"`)),
+    (`span/2-3/4"`, :error_at_column(7)),
+    ("span/2-1/2", :error_at_column(7)),
+    ("span/ -2-1/2", :error_at_column(9)),
+    (`8'/1-1/2"`, :error_at_column(5)),
+    (`run = span/2 - 3/4"`, :prints(`run = 11' 11-1/4"`)),
+    (`run = span/2-3/4"`, :error_at_column(13)),
+    ("run", :error_at_column(1)),
+  ])
+}
+
+test "a divisor that reads one way gets its answer" with scenarios {
+  expect_sheet([
+    ("span = 24'", :prints(`span = 24' 0"`)),
+    ("n = 2", :prints("n = 2")),
+    ("12' / 3/4", :prints(`16' 0"`)),
+    (`span / 2-3/4"`, :prints("104-8/11")),
+    ("span/(3/4)", :prints(`32' 0"`)),
+    (`span/2 3/4"`, :prints("104-8/11")),
+    (`span/1'-4 1/2"`, :prints("17-5/11")),
+    (`span/1' 4-1/2"`, :prints("17-5/11")),
+    ("span/n/2", :prints(`6' 0"`)),
+    ("span/2/n", :prints(`6' 0"`)),
+    (`3/4"/2`, :prints(`3/8"`)),
+    ("12' / 3/n", :prints(`2' 0"`)),
+  ])
 }
 
 test "a lumber grade isn't taken for a comment" with scenarios {
-  with_tool(() => {
-    result = run_command(
-      "",
-      input: "3 * 8' #2 + 2 * 10' #1\n16 #4 * 20'\n#2 rafters\n  #4 bar\n8' # #2 fir\n"
-        + "stud = 8' #fir, #2\nstud = 9'#2\nstud\n3 * 8' + 2 * 10' # 2 grades\n",
-    )
-    expect result.stdout == "8' 0\"\nstud = 8' 0\"\n44' 0\"\n" and result.exit_code == 1
-    expect spots(result) == ["1:8:", "2:4:", "7:10:", "8:1:"]
-  })
+  expect_sheet([
+    ("3 * 8' #2 + 2 * 10' #1", :error_at_column(8)),
+    ("16 #4 * 20'", :error_at_column(4)),
+    ("#2 rafters", :nothing),
+    ("  #4 bar", :nothing),
+    ("8' # #2 fir", :prints(`8' 0"`)),
+    ("stud = 8' #fir, #2", :prints(`stud = 8' 0"`)),
+    ("stud = 9'#2", :error_at_column(10)),
+    ("stud", :error_at_column(1)),
+    ("3 * 8' + 2 * 10' # 2 grades", :prints(`44' 0"`)),
+  ])
 }
 
-const gable = "run = span / 2\nrafter = slope(pitch, run)\n"
+const gable = text_of(["run = span / 2", "rafter = slope(pitch, run)"])
 
 test "names carry over from file to file, and so do their failures" with scenarios {
   with_tool(() => {
-    write_file("house.txt", "pitch = 5:12\nspan = 24'")
+    write_file("house.txt", text_of(["pitch = 5:12", "span = 24'"]).trim_end())
     write_file("gable.txt", gable)
-    write_file("garage.txt", "# Garage\nspan = 20' 6\n")
+    write_file("garage.txt", text_of(["# Garage", "span = 20' 6"]))
     expect run_command(
       "house.txt gable.txt garage.txt gable.txt - gable.txt",
       input: "span = 12'\n",
@@ -292,22 +409,30 @@ test "names carry over from file to file, and so do their failures" with scenari
 }
 
 test "a setting that's spoiled by a hidden character takes the older value away" with scenarios {
-  with_tool(() => {
-    spoiled = ["span\u{a0}= 20'", "\u{a0}span = 20'", "\u{feff}Span = 20'", "sp\u{200b}an = 20'"]
-    sheet = spoiled.map(line => "span = 24'\n{line}\nslope(6:12, span/2)\n").join("")
-      + "span = 24'\nspan += 1'\nspan\u{a0}20'\nrun\u{a0}= span/2\nspan\n"
-    result = run_command("", input: sheet)
-    expect result.stdout == "span = 24' 0\"\n".repeat(5) + "24' 0\"\n" and result.exit_code == 1
-    expect spots(result) == [
-      "2:5:", "3:13:", "5:1:", "6:13:", "8:1:", "9:13:", "11:3:", "12:13:", "14:7:", "15:5:",
-      "16:4:",
-    ]
-  })
+  expect_sheet([
+    ("span = 24'", :prints(`span = 24' 0"`)),
+    ("span\u{a0}= 20'", :error_at_column(5)),
+    ("slope(6:12, span/2)", :error_at_column(13)),
+    ("span = 24'", :prints(`span = 24' 0"`)),
+    ("\u{a0}span = 20'", :error_at_column(1)),
+    ("slope(6:12, span/2)", :error_at_column(13)),
+    ("span = 24'", :prints(`span = 24' 0"`)),
+    ("\u{feff}Span = 20'", :error_at_column(1)),
+    ("slope(6:12, span/2)", :error_at_column(13)),
+    ("span = 24'", :prints(`span = 24' 0"`)),
+    ("sp\u{200b}an = 20'", :error_at_column(3)),
+    ("slope(6:12, span/2)", :error_at_column(13)),
+    ("span = 24'", :prints(`span = 24' 0"`)),
+    ("span += 1'", :error_at_column(7)),
+    ("span\u{a0}20'", :error_at_column(5)),
+    ("run\u{a0}= span/2", :error_at_column(4)),
+    ("span", :prints(`24' 0"`)),
+  ])
 }
 
 test "a garage that's saved as UTF-16 isn't cut to the house's span" with scenarios {
   with_tool(() => {
-    write_file("house.txt", "pitch = 5:12\nspan = 24'\n")
+    write_file("house.txt", text_of(["pitch = 5:12", "span = 24'"]))
     write_file("gable.txt", "slope(pitch, span/2)\n")
     garage = each("", "\u{feff}", "\u{feff}# Garage\r\n") + "span = 20'" + each("\n", "\r\n")
     is_big_endian = each(false, true)
@@ -319,7 +444,8 @@ test "a garage that's saved as UTF-16 isn't cut to the house's span" with scenar
     write_file("garage.txt", saved)
     result =
       run_command("house.txt gable.txt garage.txt gable.txt - gable.txt", input: "span = 12'\n")
-    expect result.stdout == "pitch = 5:12\nspan = 24' 0\"\n13' 0\"\nspan = 12' 0\"\n6' 6\"\n"
+    expect result.stdout
+      == text_of(["pitch = 5:12", `span = 24' 0"`, `13' 0"`, `span = 12' 0"`, `6' 6"`])
     expect result.exit_code == 1
     expect result.stderr.contains(
       "gable.txt:1:14: span has no value, because setting it failed at garage.txt:"
@@ -329,11 +455,11 @@ test "a garage that's saved as UTF-16 isn't cut to the house's span" with scenar
 
 test "a missing garage isn't cut to the house's span" with scenarios {
   with_tool(() => {
-    write_file("house.txt", "pitch = 9:12\nspan = 24'\n")
+    write_file("house.txt", text_of(["pitch = 9:12", "span = 24'"]))
     write_file("gable.txt", gable)
     expect run_command("house.txt gable.txt garage.txt gable.txt") == CommandResult {
       exit_code: 2,
-      stdout: "pitch = 9:12\nspan = 24' 0\"\nrun = 12' 0\"\nrafter = 15' 0\"\n",
+      stdout: text_of(["pitch = 9:12", `span = 24' 0"`, `run = 12' 0"`, `rafter = 15' 0"`]),
       stderr: "framecalc: \"garage.txt\": no such file or folder\n",
     }
   })
