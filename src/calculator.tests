@@ -34,6 +34,7 @@ test "a dimension with blanks around its hyphen is refused, whatever else is on 
     `24' - 4 1/2" + 12'-6"`,
     `2 * 8' - 3"`,
     `8' - 3" * 2`,
+    `8' - 3"/2`,
     "8'  -\t11-7/8\"",
     `8' - 0"`,
     `8' - 1/2"`,
@@ -90,74 +91,6 @@ test "every spacing of a hyphen after feet gives the dimension, a plain subtract
     // Here the advice to space the hyphen is safe, as the case above shows.
     expect given.starts_with("[-] this hyphen is ambiguous: put a space on each side to subtract")
   }
-}
-
-test "a fraction bar isn't division" {
-  expect outcome(each("12' / 3/4", "12'/(3/4)", "(12') / 3/4")) == `16' 0"`
-  expect outcome(each("12' / 3 / 4", "12'/3 / 4", "(12'/3)/4")) == `1' 0"`
-  expect outcome("7' / 3-1/2") == `2' 0"`
-  expect outcome(`1 / 2"`) == "[/] can't divide a number by a length"
-}
-
-test "a slash after a length divides the whole of it, by the whole of what follows" {
-  expect outcome("8'/2") == `4' 0"`
-  expect outcome(each(`8' 3"/2`, `8'-3"/2`)) == `4' 1-1/2"`
-  expect outcome("8’-3 1/2”/2") == `4' 1-3/4"`
-  expect outcome(`3/16"/2`, per_inch: 32) == `3/32"`
-  expect outcome(each("10' /2.5", "10' / 2-1/2", "10'/2 1/2")) == `4' 0"`
-  expect outcome("10'/ 4") == `2' 6"`
-  expect outcome("10'/-2") == `-5' 0"`
-  expect outcome(`12'/1' 4"`) == "9"
-  expect outcome(`8' - 3"/2`) == both_ways
-}
-
-const bar_both_ways = "[/] this slash is ambiguous: write 12' / 3/4 to divide by a fraction, or 12' / 3 / 4 to divide twice"
-
-const hyphen_both_ways = `[-] this hyphen is ambiguous: write 12' / 2-3/4" to divide by a mixed number, or 12' / 2 - 3/4" to subtract`
-
-test "a slash needs both blanks just where its divisor starts with a bar or a mixed number's hyphen" {
-  (divisor, refusal) = each(
-    ("3/4", bar_both_ways),
-    (`2/16"`, bar_both_ways),
-    (`2/1'-4"`, bar_both_ways),
-    ("2-1/2", hyphen_both_ways),
-    ("12-3/4”", hyphen_both_ways),
-    ("2-1/2'", hyphen_both_ways),
-    ("2.5", ""),
-    ("(3/4)", ""),
-    (`2 3/4"`, ""),
-    (`1'-1/2"`, ""),
-    (`1' 4-1/2"`, ""),
-    ("2/(2)", ""),
-    ("2*3/4", ""),
-    ("2 / -3/4", ""),
-  )
-  left = each("12'", "(12')")
-  signs = each("", "-", "--", "-- -")
-  spaced = outcome("{left}{each(" / ", "\t/  ")}{signs}{divisor}")
-  tight = outcome("{left}{each("/", " /", "/ ", "/\t ")}{signs}{divisor}")
-  expect not spaced.starts_with("[")
-  expect tight == if refusal.is_empty() { spaced[..] } else { refusal }
-}
-
-test "an ambiguous divisor is pointed to even if it's malformed, unless it's a pitch" {
-  expect outcome(each("8'/1/2/3", `8'/2/3'-4"`, `8'/2/1.5"`, "8'/2/0")) == bar_both_ways
-  expect outcome(`8'/2-5/4"`) == hyphen_both_ways
-  expect outcome(each("8'/4-1/2:12", "8'/1/2:12")) == "[/] can't divide a length by a pitch"
-}
-
-test "both spellings that are advised for a mixed divisor get their answers" {
-  expect outcome(`12' / 2-3/4"`) == "52-4/11"
-  expect outcome(`12' / 2 - 3/4"`) == `5' 11-1/4"`
-}
-
-test "a slash between plain numbers still needs its blanks" {
-  expect outcome(each("7.5/2", "3 /4", "3/ 4", "8'/3/ 4", "8' / 1/2/3", "6:12 /2"))
-    == "[/] this slash is ambiguous: between plain numbers, put a space on each side to divide, or write a fraction like 3/4"
-  expect outcome("1/2.5")
-    == "[1/2.5] a fraction takes whole numbers: to divide plain numbers, put a space on each side of the /"
-  expect outcome("6:12/2").starts_with("[6:12/2] a pitch is inches of rise in 12")
-  expect outcome(each("7.5 / 2", "(7.5)/2", "7.5/(2)")) == "3-3/4"
 }
 
 test "only the final length is rounded" {

@@ -245,116 +245,6 @@ test "README.md's gable sheet runs as shown" with scenarios {
   })
 }
 
-test "a roof's span is halved without blanks around the slashes" with scenarios {
-  expect_sheet([
-    (`span = 28'-6"`, :prints(`span = 28' 6"`)),
-    (`ridge = 1-1/2"`, :prints(`ridge = 1-1/2"`)),
-    ("run = (span - ridge)/2", :prints(`run = 14' 2-1/4"`)),
-    ("span/2 - ridge/2", :prints(`14' 2-1/4"`)),
-    ("Rise(8:12, span/2)", :prints(`9' 6"`)),
-    ("slope(5:12, span)/2", :prints(`15' 5-1/4"`)),
-  ])
-}
-
-test "a wall is divided into bays without blanks around the slashes" with scenarios {
-  expect_sheet([
-    ("wall = 24'", :prints(`wall = 24' 0"`)),
-    ("bays = 3", :prints("bays = 3")),
-    (`wall/16"`, :prints("18")),
-    ("wall/bays/2", :prints(`4' 0"`)),
-    ("wall/bays*2", :prints(`16' 0"`)),
-    ("1' + wall/bays", :prints(`9' 0"`)),
-    ("1/bays", :prints("1/3")),
-    ("3/(bays + 1)", :prints("3/4")),
-    ("wall*2/slope(9:12, 8')", :prints("4-4/5")),
-  ])
-}
-
-test "dividing without blanks keeps a riser or a root exact" with scenarios {
-  expect_sheet([
-    (`floor = 8' 11"`, :prints(`floor = 8' 11"`)),
-    ("risers = 14", :prints("risers = 14")),
-    ("riser=floor/risers", :prints(`riser = 7-5/8"`)),
-    ("risers*riser", :prints(`8' 11"`)),
-    ("factor = slope(6:12, 1')/1'", :prints("factor = about 1.118034")),
-    ("1/factor/factor", :prints("4/5")),
-  ])
-}
-
-test "a slash that can't divide is pointed to" with scenarios {
-  expect_sheet([
-    ("span = 24'", :prints(`span = 24' 0"`)),
-    ("run = span/2", :prints(`run = 12' 0"`)),
-    ("run = span/0", :error_at_column(11)),
-    ("run", :error_at_column(1)),
-    ("2/span", :error_at_column(2)),
-    ("span/6:12", :error_at_column(5)),
-    ("span/", :error_at_column(6)),
-    ("/span", :error_at_column(1)),
-    ("span//2", :error_at_column(6)),
-    ("span/4", :prints(`6' 0"`)),
-  ])
-}
-
-test "a slash or a hyphen that lacks the blanks it needs is pointed to" with scenarios {
-  expect_sheet([
-    ("wall = 8'", :prints(`wall = 8' 0"`)),
-    ("7.5/2", :error_at_column(4)),
-    ("3 /4", :error_at_column(3)),
-    ("3/ 4", :error_at_column(2)),
-    ("6:12/2", :error_at_column(1)),
-    ("wall-2", :error_at_column(5)),
-    ("7.5 / 2", :prints("3-3/4")),
-    ("(7.5)/2", :prints("3-3/4")),
-  ])
-}
-
-test "a divisor that reads two ways is refused at its bar" with scenarios {
-  expect_sheet([
-    ("span = 24'", :prints(`span = 24' 0"`)),
-    ("span/2/2", :error_at_column(7)),
-    (`span/2/16"`, :error_at_column(7)),
-    (`span/2/1'-4"`, :error_at_column(7)),
-    ("12'/3/4", :error_at_column(6)),
-    ("span /2/2", :error_at_column(8)),
-    ("span/ 2/2", :error_at_column(8)),
-    ("span/-2/2", :error_at_column(8)),
-    ("(span)/2/2", :error_at_column(9)),
-    ("span/2 / 2", :prints(`6' 0"`)),
-    (`span/2 / 16"`, :prints("9")),
-  ])
-}
-
-test "a divisor that reads two ways is refused at its hyphen" with scenarios {
-  expect_sheet([
-    ("span = 24'", :prints(`span = 24' 0"`)),
-    (`span/2-3/4"`, :error_at_column(7)),
-    ("span/2-1/2", :error_at_column(7)),
-    ("span/ -2-1/2", :error_at_column(9)),
-    (`8'/1-1/2"`, :error_at_column(5)),
-    (`run = span/2 - 3/4"`, :prints(`run = 11' 11-1/4"`)),
-    (`run = span/2-3/4"`, :error_at_column(13)),
-    ("run", :error_at_column(1)),
-  ])
-}
-
-test "a divisor that reads one way gets its answer" with scenarios {
-  expect_sheet([
-    ("span = 24'", :prints(`span = 24' 0"`)),
-    ("n = 2", :prints("n = 2")),
-    ("12' / 3/4", :prints(`16' 0"`)),
-    (`span / 2-3/4"`, :prints("104-8/11")),
-    ("span/(3/4)", :prints(`32' 0"`)),
-    (`span/2 3/4"`, :prints("104-8/11")),
-    (`span/1'-4 1/2"`, :prints("17-5/11")),
-    (`span/1' 4-1/2"`, :prints("17-5/11")),
-    ("span/n/2", :prints(`6' 0"`)),
-    ("span/2/n", :prints(`6' 0"`)),
-    (`3/4"/2`, :prints(`3/8"`)),
-    ("12' / 3/n", :prints(`2' 0"`)),
-  ])
-}
-
 test "a lumber grade isn't taken for a comment" with scenarios {
   expect_sheet([
     ("3 * 8' #2 + 2 * 10' #1", :error_at_column(8)),

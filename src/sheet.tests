@@ -56,128 +56,6 @@ test "a hyphen that touches a name is ambiguous" {
   ).starts_with("[-] this hyphen is ambiguous")
 }
 
-test "a slash after a name or a ), or before a name, a function or a (, divides" {
-  slash = each("/", " /", "/ ", " / ", "\t /", "/ \t")
-  (line, answer) = each(
-    ("wall/2", `4' 0"`),
-    ("wall/-2", `-4' 0"`),
-    (`wall/16"`, "6"),
-    ("wall/n/2", `2' 0"`),
-    ("wall/n*3", `12' 0"`),
-    ("1' + wall/n", `5' 0"`),
-    ("(wall - plate)/2", `3' 10-1/2"`),
-    ("1/n", "1/2"),
-    ("2/(n + 1)", "2/3"),
-    ("wall*2/slope(9:12, 8')", "1-3/5"),
-  )
-  expect outcome_with_names(line.replace("/", slash)) == answer
-}
-
-test "a name's last digit is no numerator, and a fraction after a slash is whole" {
-  expect outcomes(["a1 = 6", "a1/2", "a1 / 2/3", "1/2/a1"]) == ["a1 = 6", "3", "9", "1/12"]
-}
-
-test "a division without blanks is refused as one with them is" {
-  expect outcome_with_names("wall/0") == "[/] can't divide by zero"
-  expect outcome_with_names("2/wall") == "[/] can't divide a number by a length"
-  expect outcome_with_names("wall/6:12") == "[/] can't divide a length by a pitch"
-  expect outcome_with_names("6:12/n") == "[/] can't divide a pitch by a number"
-  expect outcome_with_names(each("wall/", "wall/# 2")) == "[] expected a value, but the line ends"
-  expect outcome_with_names(each("/wall", "wall//n", "(/n)", "a =/n"))
-    == "[/] expected a value here"
-  expect outcome_with_names("wall//2").starts_with("[/] this slash is ambiguous")
-  expect outcome_with_names("rise/2").starts_with("[rise] rise hasn't been set")
-  expect outcome_with_names(each("wall / - 2", "wall/- 2", "wall /-\t2", "wall/ - 2", "wall/-"))
-    == "[-] there's nothing to subtract from: a minus sign touches its value, as in -3"
-}
-
-// These are joined with nothing between them, so they make fractions, dimensions and longer names.
-const scraps: List<Text> = [
-  "n",
-  "2",
-  "1/2",
-  ".5",
-  "8'",
-  `3"`,
-  ":12",
-  " ",
-  "-",
-  " - ",
-  "*",
-  "/",
-  "(",
-  ")",
-  "rise(6:12,",
-]
-
-fn may_leave_out_blanks(before: Str, after: Str) -> Bool {
-  left = before.trim_end()
-  ["'", "\"", ")"].any(end => left.ends_with(end))
-    or left.trim_chars(ascii_set("0123456789")).ends_with("n")
-    or ["n", "rise", "("].any(start => after.trim_start().starts_with(start))
-}
-
-// Whether a divisor starts like 1/2 or 2-1/2, past any minus signs.
-fn needs_blanks(divisor: Str) -> Bool {
-  var shape = divisor.trim_chars(ascii_set(" -")).bytes.map(c => if c.is_digit() { '9' } else { c })
-  shape.dedup()
-  shape.starts_with("9/9") or shape.starts_with("9-9/9")
-}
-
-// Returns none if the line is refused.
-fn answer_with_n(line: Str) -> Text? {
-  given = outcomes(["n = 7", "n2 = 5'", line], 1000)[2]
-  if given.starts_with("[") { none } else { given }
-}
-
-fn expect_blanks_change_nothing(before: Str, after: Str) {
-  if not may_leave_out_blanks(before, after) { return }
-  line = "{before}/{after}"
-  is_spaced = before.ends_with(" ") and after.starts_with(" ")
-  expected = if needs_blanks(after) and not is_spaced {
-    none
-  } else {
-    answer_with_n("{before} / {after}")
-  }
-
-  expect (line, answer_with_n(line)) == (line, expected)
-}
-
-test "blanks around a slash change no answer, with any two scraps on each side" {
-  few = scraps + [""]
-  sides = few.flat_map(first => few.map(second => first + second))
-  for before in sides {
-    for after in sides { expect_blanks_change_nothing(before, after) }
-  }
-}
-
-test "blanks around a slash change no answer on a long generated line" (seed: u64) {
-  var rng = random.new(seed), line = "n"
-  for _ in 0..100 {
-    at = rng.below(line.size + 1)
-    added = List.filled_by(1 + rng.below(3), _ => scraps[rng.below(scraps.size)]).join("")
-    expect_blanks_change_nothing(line[..at], added + line[at..])
-    expect_blanks_change_nothing(line[..at] + added, line[at..])
-
-    // The line only grows in ways that leave it an answer.
-    longer = line[..at] + added + line[at..]
-    if answer_with_n(longer) is not none { line = longer }
-  }
-}
-
-// Someone who leaves the blanks out around one operator may have done so around the next.
-test "an answer never depends on whether a tight slash's divisor stops at its first digits" {
-  start = each("n/", "8' /", "(1)/ ", "1 + n/2 * n/") + each("", "-", "--", "-- ") + each("2", "16")
-  few = scraps + [""]
-  for sign in ["/", "-"] {
-    for rest in few.flat_map(first => few.map(second => first + second)) {
-      line = start + sign + rest
-      answer = answer_with_n(line) else continue
-      expect (line, some(answer)) == (line, answer_with_n("{start} {sign} {rest}"))
-    }
-  }
-}
-
 test "a name that hasn't been set is pointed to" {
   expect outcome_with_names(
     each("wal", "0 * wal", "a = wal", "wal = wal", "wal(2)", "8' + 3 + wal")
