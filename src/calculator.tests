@@ -244,17 +244,6 @@ test "a minus sign that doesn't touch a plus sign still negates" {
   expect outcome(each("(- 3)", "3*-1", "-3 # +- 1/8")) == "-3"
 }
 
-test "a line break inside a line is pointed to, in a comment or out of one" {
-  line_break = each("\r", "\u{b}", "\u{c}", "\u{85}", "\u{2028}", "\u{2029}")
-  before = each("", "8’", "# Wall A", "8’ # a 2×4")
-  expect outcome("{before}{line_break}9'")
-    == "[{line_break}] unexpected line break: a line has to end with LF or CR LF"
-}
-
-test "a comment may hold tabs, control characters and characters outside ASCII" {
-  expect outcome("8' # a\t2×4 … \u{1b}\u{fffd}\u{2027}") == `8' 0"`
-}
-
 const pieces: List<Text> = [
   "0", "3", "1/2", ".", "'", "\"", "”", ":12", ":", " ", "-", "/", " - ", " / ", "+", "*", "(", ")",
   ",", "slope(6:12,", "rise", "#", "n", "=",

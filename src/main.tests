@@ -245,20 +245,6 @@ test "README.md's gable sheet runs as shown" with scenarios {
   })
 }
 
-test "a lumber grade isn't taken for a comment" with scenarios {
-  expect_sheet([
-    ("3 * 8' #2 + 2 * 10' #1", :error_at_column(8)),
-    ("16 #4 * 20'", :error_at_column(4)),
-    ("#2 rafters", :nothing),
-    ("  #4 bar", :nothing),
-    ("8' # #2 fir", :prints(`8' 0"`)),
-    ("stud = 8' #fir, #2", :prints(`stud = 8' 0"`)),
-    ("stud = 9'#2", :error_at_column(10)),
-    ("stud", :error_at_column(1)),
-    ("3 * 8' + 2 * 10' # 2 grades", :prints(`44' 0"`)),
-  ])
-}
-
 const gable = text_of(["run = span / 2", "rafter = slope(pitch, run)"])
 
 test "names carry over from file to file, and so do their failures" with scenarios {

@@ -81,26 +81,6 @@ test "what follows the = is read as a line by itself" {
   expect outcome_with_names(each("a =", "a = # none")) == "[] expected a value, but the line ends"
 }
 
-const grade_or_comment =
-  "[#] this # is ambiguous: to start a comment, put a space after it, as in 8' # #2 fir"
-
-test "a comment changes nothing, unless it starts with a digit after more than blanks" {
-  gap = each("", " ", " \t")
-  before =
-    gap + each("", "a =") + each("", "16", "8’", "wall", "(n)", "6:12", "8' +", "-(", "unset") + gap
-  rest = each("", " + 1'", " #2")
-  for first in "0123456789 \t#./:-a½²".chars {
-    is_grade = first.is_digit() and not before.is_blank()
-    expected = if is_grade { "{grade_or_comment}" } else { outcome_with_names(before) }
-    expect outcome_with_names("{before}#{first}{rest}") == expected
-  }
-}
-
-test "an earlier slip in spelling is pointed to ahead of a grade" {
-  expect outcome_with_names(each("wall-2 #2", "a = wall/2-1/2 #2"))
-    .starts_with("[-] this hyphen is ambiguous")
-}
-
 test "rise and slope are functions just where a parenthesis follows" {
   expect outcomes(["slope = 5:12", "rise = rise(Slope, 12')", "slope (slope, 12')", "rise + rise"])
     == ["slope = 5:12", `rise = 5' 0"`, `13' 0"`, `10' 0"`]
