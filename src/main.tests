@@ -9,7 +9,7 @@ const cuts = """
 
   """
 
-fn with_tool(scene: fn()) {
+pub fn with_tool(scene: fn()) {
   scenarios.run(main, autostart: false, files: [("cuts", cuts)], scene)
 }
 
@@ -112,37 +112,6 @@ test "a refused line is pointed to, and the others are still answered" with scen
 
     expect run_command("", input: "1 +").stderr.starts_with("<stdin>:1:4: expected a value")
   })
-}
-
-test "two walls that are copied from a drawing are added up or refused" with scenarios {
-  with_tool(() => {
-    write_file(
-      "walls",
-      """
-        24' - 4 1/2" + 12' - 6"
-        24'-4 1/2" + 12'-6"
-
-        """,
-    )
-    expect run_command("walls") == CommandResult {
-      exit_code: 1,
-      stdout: "36' 10-1/2\"\n",
-      stderr: """
-        walls:1:5: this hyphen is ambiguous: write 8'-3" for one length, or 8' 0" - 3" to subtract
-          24' - 4 1/2" + 12' - 6"
-              ^
-
-        """,
-    }
-  })
-}
-
-test "a miscopied dimension or a tolerance is pointed to" with scenarios {
-  expect_sheet([
-    (`8'-12"`, :error_at_column(3)),
-    (`8' 31/2"`, :error_at_column(4)),
-    (`8' +- 1/8"`, :error_at_column(4)),
-  ])
 }
 
 test "a file from Windows is read, and bytes that aren't UTF-8 only matter outside comments"

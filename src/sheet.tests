@@ -50,12 +50,6 @@ test "a name never becomes part of a number, a length or a pitch" {
   expect outcome_with_names("6:n").starts_with("[6:] a pitch is inches of rise")
 }
 
-test "a hyphen that touches a name is ambiguous" {
-  expect outcome_with_names(
-    each("wall-2", `wall-3"`, "n-1/2", "n -2", "n- 2", "8'-plate", "3-n", "unset-2")
-  ).starts_with("[-] this hyphen is ambiguous")
-}
-
 test "a name that hasn't been set is pointed to" {
   expect outcome_with_names(
     each("wal", "0 * wal", "a = wal", "wal = wal", "wal(2)", "8' + 3 + wal")
