@@ -1,4 +1,4 @@
-// These tests run the real main on a simulated machine.
+// Tests the command's files, options and exit codes, by running main on a simulated machine.
 import server/scenarios { CommandResult, run_command, start_command, write_file }
 
 const cuts = """
@@ -251,28 +251,6 @@ test "names carry over from file to file, and so do their failures" with scenari
           """,
       }
   })
-}
-
-test "a setting that's spoiled by a hidden character takes the older value away" with scenarios {
-  expect_sheet([
-    ("span = 24'", :prints(`span = 24' 0"`)),
-    ("span\u{a0}= 20'", :error_at_column(5)),
-    ("slope(6:12, span/2)", :error_at_column(13)),
-    ("span = 24'", :prints(`span = 24' 0"`)),
-    ("\u{a0}span = 20'", :error_at_column(1)),
-    ("slope(6:12, span/2)", :error_at_column(13)),
-    ("span = 24'", :prints(`span = 24' 0"`)),
-    ("\u{feff}Span = 20'", :error_at_column(1)),
-    ("slope(6:12, span/2)", :error_at_column(13)),
-    ("span = 24'", :prints(`span = 24' 0"`)),
-    ("sp\u{200b}an = 20'", :error_at_column(3)),
-    ("slope(6:12, span/2)", :error_at_column(13)),
-    ("span = 24'", :prints(`span = 24' 0"`)),
-    ("span += 1'", :error_at_column(7)),
-    ("span\u{a0}20'", :error_at_column(5)),
-    ("run\u{a0}= span/2", :error_at_column(4)),
-    ("span", :prints(`24' 0"`)),
-  ])
 }
 
 test "a garage that's saved as UTF-16 isn't cut to the house's span" with scenarios {

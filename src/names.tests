@@ -1,6 +1,8 @@
-// Tests sheets of several lines, which set names and use them.
+// Tests setting names and using them, and how a failed setting takes a name's value away.
 import random { Rng }
+import server/scenarios
 import ./helpers { answer_alone, outcome_with_names, outcomes }
+import ./main { expect_sheet }
 
 test "setting a name prints it as it was typed, and its answer" {
   expect outcome_with_names(each("a=1'", " \ta \t= \t1'", "a = 1' # b = 2")) == `a = 1' 0"`
@@ -128,6 +130,28 @@ test "a hidden character anywhere in a setting takes the name's value away" (
     expect given[2].starts_with("[")
     expect given[3..] == [no_value("span_2", 3), "1"]
   }
+}
+
+test "a setting that's spoiled by a hidden character takes the older value away" with scenarios {
+  expect_sheet([
+    ("span = 24'", :prints(`span = 24' 0"`)),
+    ("span\u{a0}= 20'", :error_at_column(5)),
+    ("slope(6:12, span/2)", :error_at_column(13)),
+    ("span = 24'", :prints(`span = 24' 0"`)),
+    ("\u{a0}span = 20'", :error_at_column(1)),
+    ("slope(6:12, span/2)", :error_at_column(13)),
+    ("span = 24'", :prints(`span = 24' 0"`)),
+    ("\u{feff}Span = 20'", :error_at_column(1)),
+    ("slope(6:12, span/2)", :error_at_column(13)),
+    ("span = 24'", :prints(`span = 24' 0"`)),
+    ("sp\u{200b}an = 20'", :error_at_column(3)),
+    ("slope(6:12, span/2)", :error_at_column(13)),
+    ("span = 24'", :prints(`span = 24' 0"`)),
+    ("span += 1'", :error_at_column(7)),
+    ("span\u{a0}20'", :error_at_column(5)),
+    ("run\u{a0}= span/2", :error_at_column(4)),
+    ("span", :prints(`24' 0"`)),
+  ])
 }
 
 test "using a name whose first setting failed gives the line where it did" {
