@@ -1,5 +1,7 @@
 // Tests where a line's error points, whichever rule the line breaks.
+import server/scenarios
 import ./helpers { answer_alone, outcome }
+import ./main { expect_sheet }
 
 test "meaningless arithmetic is refused at its operator" {
   expect outcome(`2 * 8' + 3`) == "[+] can't add a number to a length"
@@ -30,6 +32,19 @@ test "an error points to the same spot later in a line" {
   )
   expect outcome(line).starts_with("[")
   expect outcome("8’ + {line}") == outcome(line)
+}
+
+test "a line's spelling is checked before its names, and its names before its arithmetic"
+    with scenarios {
+  expect_sheet([
+    ("8' + 3 + wall", :error_at_column(10)),
+    ("span = 24'", :prints(`span = 24' 0"`)),
+    ("span/2/0", :error_at_column(7)),
+    ("span/4-1/2:12", :error_at_column(5)),
+    ("span/- 2", :error_at_column(6)),
+    ("1/-(2)", :error_at_column(2)),
+    ("1 / -(2)", :prints("-1/2")),
+  ])
 }
 
 const pieces: List<Text> = [

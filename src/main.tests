@@ -71,6 +71,11 @@ test "the last fraction that's picked covers every file" with scenarios {
     write_file("seventh", "8' / 7")
     expect run_command("-r 1/2 seventh -r 1/32 seventh")
       == CommandResult { stdout: text_of([`1' 1-23/32"`, `1' 1-23/32"`]) }
+
+    write_file("rough.txt", "bay = 8' / 7\n")
+    write_file("trim.txt", "bay - 3/4\"\n")
+    expect run_command("-r 1/2 rough.txt -r 1/32 trim.txt")
+      == CommandResult { stdout: text_of([`bay = 1' 1-23/32"`, `1' 0-31/32"`]) }
   })
 }
 
@@ -122,6 +127,19 @@ test "a file from Windows is read, and bytes that aren't UTF-8 only matter outsi
     expect result.stdout == text_of(["1", "2"])
     expect result.stderr.starts_with("windows:3:2: unexpected character U+FFFD\n")
   })
+}
+
+test "a sheet from Windows may have primes for marks, but ½ only in a comment" with scenarios {
+  expect_sheet(
+    [
+      ("\u{feff}8′ 3-1/2\u{2033}", :prints(`8' 3-1/2"`)),
+      (`16/2' 3"`, :prints(`8' 3"`)),
+      ("8' #½", :prints(`8' 0"`)),
+      ("8' #.5", :prints(`8' 0"`)),
+      (`3½"`, :error_at_column(2)),
+    ],
+    line_end: "\r\n",
+  )
 }
 
 test "a file whose lines end in a bare CR is refused, and not taken for one comment"

@@ -176,6 +176,21 @@ test "a failed line that doesn't start with a name and an = changes no name" {
   expect given[1].starts_with("[") and given[2] == `24' 0"`
 }
 
+test "a grade or a loose hyphen after the = takes a name's value away, and an arrow key doesn't"
+    with scenarios {
+  expect_sheet([
+    ("x = 1'", :prints(`x = 1' 0"`)),
+    ("x = #2", :error_at_column(5)),
+    ("x", :error_at_column(1)),
+    ("x = 2", :prints("x = 2")),
+    ("x =- 3", :error_at_column(4)),
+    ("x", :error_at_column(1)),
+    ("span = 24'", :prints(`span = 24' 0"`)),
+    ("\u{1b}[Aspan = 20'", :error_at_column(1)),
+    ("span", :prints(`24' 0"`)),
+  ])
+}
+
 test "a failure spreads to the names that are then set from it, and no further" {
   expect outcomes([
     "span = 24'",

@@ -1,5 +1,7 @@
 // Tests how a pitch is written, and what it gives with a run.
+import server/scenarios
 import ./helpers { outcome }
+import ./main { expect_sheet }
 
 test "a pitch is written as its rise in 12" {
   expect outcome("6:12") == "6:12"
@@ -16,6 +18,22 @@ test "a pitch takes no part in arithmetic" {
   expect outcome("6:12 * 10'") == "[*] can't multiply a pitch by a length"
   expect outcome("6:12 / 2") == "[/] can't divide a pitch by a number"
   expect outcome("-6:12") == "[-] a pitch can't be negative"
+}
+
+test "a pitch's run has to come to 12, and a pitch or a run may be zero but not negative"
+    with scenarios {
+  expect_sheet([
+    ("4.5:12", :prints("4-1/2:12")),
+    ("6:12.0", :prints("6:12")),
+    ("6:24/2", :prints("6:12")),
+    ("rise(0:12, 10')", :prints(`0"`)),
+    ("slope(6:12, 0')", :prints(`0"`)),
+    ("6:10", :error_at_column(1)),
+    ("-6:12", :error_at_column(1)),
+    ("rise(6/12, 10')", :error_at_column(6)),
+    ("rise(6:12, -1')", :error_at_column(12)),
+    ("8' + 6:12", :error_at_column(4)),
+  ])
 }
 
 test "a pitch and a run give the rise" {
