@@ -47,10 +47,14 @@ chain() {
   { echo "n0 = 1'"; seq 1 "$1" | awk -v formula="$2" '{ print "n" $1 " = n" $1 - 1 " " formula }'; } > in
 }
 
-expect_last_answer() {
-  "$PROGRAM" in > out
+expect_last_line_of_out() {
   answer=$(tail -n 1 out)
   [ "$answer" = "$2" ] || { echo "$1: expected $2, but got $answer"; exit 1; }
+}
+
+expect_last_answer() {
+  "$PROGRAM" in > out
+  expect_last_line_of_out "$1" "$2"
 }
 
 chain 100000 '+ 1/3"'
@@ -63,7 +67,7 @@ expect_last_answer "ever longer fractions" "n20000 = 8' 4\""
 # These sheets should take a second at most. The limit leaves room for a slow or busy machine.
 expect_quick_answer() {
   timeout 10 "$PROGRAM" in > out || { echo "$1: failed, or took over ten seconds"; exit 1; }
-  expect_last_answer "$1" "$2"
+  expect_last_line_of_out "$1" "$2"
 }
 
 gap="gap = 16\" * (12'/(slope(6:12, 10') + 1'-4\"))"
