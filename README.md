@@ -131,7 +131,7 @@ Proved, for every input:
 *Reading a line*
 - A line that holds a stray line break, such as a bare CR, gets an error, so a comment can't hide what comes after one.
 - So does a line whose first `#` follows anything but blanks and has a digit touching it on the right.
-- A line is split into numbers, lengths, pitches, names and signs by the spelling rules above, and nothing but blanks and a comment is skipped. Its spelling is refused exactly when it breaks those rules. They're set out in full in src/spelling.stet and src/spacing.stet.
+- A line is split into numbers, lengths, pitches, names and signs by the spelling rules above, and nothing but blanks and a comment is skipped. Its spelling is refused exactly when it breaks those rules. They're set out in full in src/spec/.
 - Each number, length and pitch is read at its exact value. `3-1/2"` is accepted as one length of three and a half inches, and `12" / 3/4` as one division by three quarters. The same goes for any other digits, as long as a mixed number's fraction is less than 1 and there's no 0 below a bar.
 - A hyphen only becomes subtraction if it has a blank or an end of the line on each side. A slash only becomes division if it has the same, or comes after a name, a length or a `)`, or before a name, a function or a `(`.
 - If a line's spelling is accepted, putting a blank on each side of a slash that divides doesn't change how it's split. That leaves out `-/`, where there's no value to divide.

@@ -3,10 +3,10 @@ import scan { Scanner }
 import ./literal { after_blanks, blanks, has_moved, is_worth, problem_since, skip_blanks }
 import ./problem { Problem, Span }
 import ./roof { Function }
-import ./spacing {
+import ./spec/spacing {
   Meaning, Word, is_name_or_group_at, name_size, setting_of, word_at, words_from, words_of,
 }
-import ./spelling { digit_count }
+import ./spec/spelling { digit_count }
 import ./value { Operator, Value }
 
 pub type Symbol =

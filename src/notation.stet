@@ -2,10 +2,10 @@
 part proofs/notation
 
 import big { Integer, Nat }
-import ./exact { Fraction, equal_below_one, equal_sum }
+import ./spec/exact { Fraction, equal_below_one, equal_sum }
 import ./ratio { Parts, Ratio }
 import ./real { Real }
-import ./spelling {
+import ./spec/spelling {
   amount_at, blank_count, fraction_is_one_number, inches_at, is_digits, is_fraction_at, literal_at,
   mixed_number_is_one_number, whole_is_one_number,
 }

@@ -1,6 +1,6 @@
 // Products of sums of roots, which are what's below a quotient's bar. A sum can't be factored once
 // it's multiplied out, so a product keeps its factors, to tell what it has in common with another.
-import ./exact { Fraction }
+import ./spec/exact { Fraction }
 import ./root_sum { RootSum }
 
 // `value` is the factors multiplied out.

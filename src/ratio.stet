@@ -1,6 +1,6 @@
 // Exact fractions of any size.
 import big { Integer, Nat }
-import ./exact { Fraction }
+import ./spec/exact { Fraction }
 
 // A fraction in lowest terms, so `==` compares values.
 pub type Ratio { pub readonly numerator: Integer, pub readonly denominator: Integer }

@@ -3,7 +3,7 @@
 part proofs/real
 
 import big { Integer }
-import ./exact { Fraction, equal_product, over_one, square_of_product, times_one }
+import ./spec/exact { Fraction, equal_product, over_one, square_of_product, times_one }
 import ./product { Product }
 import ./ratio { Parts, Ratio, sign_follows_value }
 import ./root { Root }

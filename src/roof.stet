@@ -1,5 +1,5 @@
 // What a pitch and a run give.
-import ./exact { Fraction, equal_product, equal_sum, equal_through, square_of_product }
+import ./spec/exact { Fraction, equal_product, equal_sum, equal_through, square_of_product }
 import ./ratio { Ratio }
 import ./real { Real }
 import ./value { Kind, Value, pitch_run }

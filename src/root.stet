@@ -1,6 +1,6 @@
 // Square roots of fractions, held exactly.
 import big { Integer, Nat }
-import ./exact { Fraction, equal_through, square_of_product }
+import ./spec/exact { Fraction, equal_through, square_of_product }
 import ./ratio { Ratio }
 
 // A number whose square is a fraction. It's held as that square, with the number's own sign, so

@@ -1,6 +1,6 @@
 // Sums of square roots, such as 3 + 2√5 - √13, held exactly.
 import big { Integer, Nat, power }
-import ./exact { Fraction, equal_through }
+import ./spec/exact { Fraction, equal_through }
 import ./ratio { Ratio, sign_follows_value }
 import ./root { Root }
 

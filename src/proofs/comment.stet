@@ -1,8 +1,8 @@
 // The proof that a line's first # is where its words end, so that a grade there is refused. Like
 // slash.stet, it follows the rules from lengths up to lines, and never runs.
-import ./lexer { Position }
-import ./spacing { has_grade, position_after, setting_of, word_at, words_from, words_of }
-import ./spelling { amount_at, blank_count, foot_mark_size, inches_at, literal_at }
+import ../lexer { Position }
+import ../spec/spacing { has_grade, position_after, setting_of, word_at, words_from, words_of }
+import ../spec/spelling { amount_at, blank_count, foot_mark_size, inches_at, literal_at }
 
 // What follows a name's = is refused too, unless it has no words at all.
 pub proof fn grade_is_refused(line: [u8]) {

@@ -1,8 +1,8 @@
 // The proof that putting blanks around a slash that divides changes none of a line's words. It
 // follows the rules in spelling.stet and spacing.stet from digits up to lines, and never runs.
-import ./lexer { Position }
-import ./spacing { Word, name_size, position_after, word_at, words_from, words_of }
-import ./spelling {
+import ../lexer { Position }
+import ../spec/spacing { Word, name_size, position_after, word_at, words_from, words_of }
+import ../spec/spelling {
   amount_at, blank_count, could_join_at, digit_count, foot_mark_size, fraction_at, inch_mark_size,
   inches_at, is_fraction_at, is_number_at, literal_at, marked_inches_at, is_ambiguous_divisor_at,
 }

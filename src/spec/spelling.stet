@@ -1,7 +1,7 @@
 // What the bytes of a number, a length or a pitch are worth, for claims to hold the reader to. This
 // follows README.md and NOTES.md, shares no code with the reader, and never runs.
 import ./exact { Fraction }
-import ./value { Kind }
+import ../value { Kind }
 
 // The first `size` bytes of some text, which are worth `value`.
 pub spec data Amount { value: Fraction, size: Int }

@@ -1,14 +1,14 @@
 // How a line splits into words, for claims to hold the lexer to. Like spelling.stet, this shares no
 // code with what it describes, and never runs.
 import ./exact { Fraction }
-import ./lexer { Position }
-import ./roof { Function }
+import ../lexer { Position }
+import ../roof { Function }
 import ./spelling {
   Amount, Literal, blank_count, blanks_end, feet_join_inches, inch_mark_size, is_blanks, is_digits,
   is_foot_mark, loose_hyphen_is_refused, starts_few_inches, is_number_at, literal_at,
   fraction_is_one_number, mixed_number_is_one_number, whole_is_one_number, is_ambiguous_divisor_at,
 }
-import ./value { Kind, Operator }
+import ../value { Kind, Operator }
 
 pub spec type Meaning =
   | literal(Literal)
