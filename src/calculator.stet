@@ -1,13 +1,14 @@
 // Works out one line, from its text to its printed answer.
-import ./proofs/comment { grade_is_refused }
 import ./lexer
 import ./names { Names }
 import ./notation { spells_length }
 import ./parser { Action, Step }
 import ./problem { Place, Problem, Span }
+import ./proofs/grade { grade_is_refused }
+import ./proofs/spoiled_setting { hidden_setting_is_refused }
 import ./ratio { Parts, Ratio }
 import ./real { Real }
-import ./spec/spacing { has_grade, hidden_setting_is_refused, plain_part, setting_of, words_of }
+import ./spec/spacing { has_grade, plain_part, setting_of, words_of }
 import ./value { Refusal, Value, pitch_run }
 
 const stray_line_break = "unexpected line break: a line has to end with LF or CR LF"

@@ -3,10 +3,10 @@
 import big { Integer, Nat, power }
 import scan { Scanner }
 import system
-import ./spec/exact { Fraction, equal_below, equal_below_one, equal_sum, equal_wholeness }
 import ./notation { inches_per_foot }
 import ./problem { Problem, Span }
 import ./ratio { Ratio }
+import ./spec/exact { Fraction, equal_below, equal_below_one, equal_sum, equal_wholeness }
 import ./spec/spelling {
   Amount, Literal, amount_at, blank_count, could_join_at, digit_count, foot_mark_size, fraction_at,
   inch_mark_size, inches_at, is_fraction_at, is_number_at, joinable_inches_at, literal_at,

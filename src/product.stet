@@ -1,7 +1,7 @@
 // Products of sums of roots, which are what's below a quotient's bar. A sum can't be factored once
 // it's multiplied out, so a product keeps its factors, to tell what it has in common with another.
-import ./spec/exact { Fraction }
 import ./root_sum { RootSum }
+import ./spec/exact { Fraction }
 
 // `value` is the factors multiplied out.
 pub type Product { factors: List<Frozen<RootSum>>, pub readonly value: RootSum }

@@ -3,11 +3,11 @@
 part proofs/real
 
 import big { Integer }
-import ./spec/exact { Fraction, equal_product, over_one, square_of_product, times_one }
 import ./product { Product }
 import ./ratio { Parts, Ratio, sign_follows_value }
 import ./root { Root }
 import ./root_sum { RootSum, first_bits }
+import ./spec/exact { Fraction, equal_product, over_one, square_of_product, times_one }
 
 // A number that equals a fraction is always `rational`, however it was reached.
 pub type Real = rational(Ratio) | irrational(Quotient)

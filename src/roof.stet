@@ -1,7 +1,7 @@
 // What a pitch and a run give.
-import ./spec/exact { Fraction, equal_product, equal_sum, equal_through, square_of_product }
 import ./ratio { Ratio }
 import ./real { Real }
+import ./spec/exact { Fraction, equal_product, equal_sum, equal_through, square_of_product }
 import ./value { Kind, Value, pitch_run }
 
 pub type Function = rise | slope

@@ -1,7 +1,7 @@
 // Square roots of fractions, held exactly.
 import big { Integer, Nat }
-import ./spec/exact { Fraction, equal_through, square_of_product }
 import ./ratio { Ratio }
+import ./spec/exact { Fraction, equal_through, square_of_product }
 
 // A number whose square is a fraction. It's held as that square, with the number's own sign, so
 // -√2 is -2 and 3 is 9.

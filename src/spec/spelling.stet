@@ -1,7 +1,7 @@
 // What the bytes of a number, a length or a pitch are worth, for claims to hold the reader to. This
 // follows README.md and NOTES.md, shares no code with the reader, and never runs.
-import ./exact { Fraction }
 import ../value { Kind }
+import ./exact { Fraction }
 
 // The first `size` bytes of some text, which are worth `value`.
 pub spec data Amount { value: Fraction, size: Int }
@@ -19,7 +19,7 @@ pub spec fn blank_count(text: [u8]) -> Int {
 }
 
 // The value of the digits that the text starts with.
-spec fn whole_at(text: [u8]) -> Int { value_of_digits(text[..digit_count(text)], 10) }
+pub spec fn whole_at(text: [u8]) -> Int { value_of_digits(text[..digit_count(text)], 10) }
 
 // Whether the text starts with this byte, and then a digit.
 spec fn has_digits_after(text: [u8], byte: u8) -> Bool {
@@ -177,143 +177,4 @@ pub spec fn is_ambiguous_divisor_at(text: [u8]) -> Bool {
   if not is_fraction_at(part) { return false }
   below = part[digit_count(part) + 1..]
   below.get(digit_count(below)) != ':'
-}
-
-// The lemmas below come at the first rule from the other side. They start from the digits that
-// someone writes, and say that the rules above accept them whole, at their schoolbook value.
-
-pub spec fn is_digits(text: [u8]) -> Bool {
-  text.size > 0 and every c in text { '0' <= c <= '9' }
-}
-
-// Whether a number can end before this text.
-spec fn ends_number(rest: [u8]) -> Bool { rest.get(0) is not some('0'..='9' | '.') }
-
-pub proof fn whole_is_one_number(whole: [u8], rest: [u8]) {
-  require is_digits(whole), rest.get(0) is none | some('"') or foot_mark_size(rest) > 0
-  claim not is_fraction_at(whole + rest)
-  claim amount_at(whole + rest)
-    == Amount { value: Fraction { top: value_of_digits(whole, 10) }, size: whole.size }
-}
-
-pub proof fn fraction_is_one_number(top: [u8], bottom: [u8], rest: [u8]) {
-  require is_digits(top), is_digits(bottom), value_of_digits(bottom, 10) > 0, ends_number(rest)
-  claim is_fraction_at(top + "/" + bottom + rest)
-  claim amount_at(top + "/" + bottom + rest) == Amount {
-    value: Fraction { top: value_of_digits(top, 10), bottom: value_of_digits(bottom, 10) },
-    size: top.size + 1 + bottom.size,
-  }
-}
-
-pub proof fn mixed_number_is_one_number(
-  whole: [u8],
-  joint: u8,
-  top: [u8],
-  bottom: [u8],
-  rest: [u8],
-) {
-  require is_digits(whole), joint == '-' or joint == ' ', is_digits(top), is_digits(bottom)
-  require value_of_digits(top, 10) < value_of_digits(bottom, 10), ends_number(rest)
-
-  spec parts = value_of_digits(bottom, 10)
-  claim not is_fraction_at(whole + [joint] + top + "/" + bottom + rest)
-  claim amount_at(whole + [joint] + top + "/" + bottom + rest) == Amount {
-    value: Fraction {
-      top: value_of_digits(whole, 10) * parts + value_of_digits(top, 10),
-      bottom: parts,
-    },
-    size: whole.size + 1 + top.size + 1 + bottom.size,
-  }
-
-  part = top + "/" + bottom + rest
-  text = whole + [joint] + top + "/" + bottom + rest
-  prove text == whole + ([joint] + part)
-  digits_end(whole, [joint] + part)
-  fraction_is_one_number(top, bottom, rest)
-  prove text[whole.size..] == [joint] + part and text[whole.size..][1..] == part
-  prove if joint == ' ' { blank_count([joint] + part) == 1 }
-}
-
-proof fn digits_end(digits: [u8], rest: [u8]) {
-  require is_digits(digits), rest.get(0) is not some('0'..='9')
-  claim digit_count(digits + rest) == digits.size
-  claim whole_at(digits + rest) == value_of_digits(digits, 10)
-}
-
-pub spec fn is_blanks(text: [u8]) -> Bool {
-  every c in text { c == ' ' or c == '\t' }
-}
-
-pub spec fn is_foot_mark(text: [u8]) -> Bool { text == "'" or text == "’" or text == "′" }
-
-// Whether the text starts with the inches of a dimension, such as 3", 3.5", 3 1/2" or 1/2", which
-// are worth `inches`.
-pub spec fn starts_few_inches(text: [u8], inches: Amount) -> Bool {
-  limit = if is_fraction_at(text) { 1 } else { 12 }
-  amount_at(text) == inches
-    and inch_mark_size(text[inches.size..]) > 0
-    and inches.value.top < limit * inches.value.bottom
-}
-
-// Whatever follows it, 8'-3 1/2" is one length, of the same worth and extent as 8' 3 1/2".
-pub proof fn feet_join_inches(feet: [u8], mark: [u8], joint: u8, rest: [u8], inches: Amount) {
-  require is_digits(feet), is_foot_mark(mark), joint == '-' or joint == ' '
-  require starts_few_inches(rest, inches)
-
-  claim literal_at(feet + mark + [joint] + rest) == Literal {
-    kind: :length,
-    value: Fraction { top: value_of_digits(feet, 10) * 12 }.plus(inches.value),
-    size: feet.size + mark.size + 1 + inches.size + inch_mark_size(rest[inches.size..]),
-  }
-
-  tail = [joint] + rest
-  feet_are_read(feet, mark, tail)
-  prove tail[1..] == rest
-  blanks_end([], rest)
-  prove if joint == ' ' { blank_count(tail) == 1 }
-  prove inches_at(tail)
-    == Amount { value: inches.value, size: 1 + inches.size + inch_mark_size(rest[inches.size..]) }
-}
-
-// And with any blanks beside its hyphen, as in 8' - 3 1/2", it's refused.
-pub proof fn loose_hyphen_is_refused(
-  feet: [u8],
-  mark: [u8],
-  before: [u8],
-  after: [u8],
-  rest: [u8],
-  inches: Amount,
-) {
-  require is_digits(feet), is_foot_mark(mark), is_blanks(before), is_blanks(after)
-  require before.size + after.size > 0, starts_few_inches(rest, inches)
-
-  claim literal_at(feet + mark + before + "-" + after + rest) is none
-
-  tail = before + ("-" + (after + rest))
-  prove feet + mark + before + "-" + after + rest == feet + (mark + tail)
-  feet_are_read(feet, mark, tail)
-  blanks_end(before, "-" + (after + rest))
-  blanks_end(after, rest)
-  prove tail[before.size + 1..] == after + rest
-  prove could_join_at(tail)
-  prove inches_at(tail) is some(amount) and amount.size == 0
-}
-
-proof fn feet_are_read(feet: [u8], mark: [u8], tail: [u8]) {
-  spec text = feet + (mark + tail)
-
-  require is_digits(feet), is_foot_mark(mark)
-
-  claim amount_at(text)
-    == Amount { value: Fraction { top: value_of_digits(feet, 10) }, size: feet.size }
-  claim text[feet.size..] == mark + tail and (mark + tail)[mark.size..] == tail
-  claim foot_mark_size(mark + tail) == mark.size and inch_mark_size(mark + tail) == 0
-  claim (mark + tail).get(0) != ':'
-
-  whole_is_one_number(feet, mark + tail)
-}
-
-pub proof fn blanks_end(blanks: [u8], rest: [u8]) {
-  require is_blanks(blanks), rest.get(0) is not some(' ' | '\t')
-  claim blank_count(blanks + rest) == blanks.size and (blanks + rest)[blanks.size..] == rest
 }
