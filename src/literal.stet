@@ -1,12 +1,15 @@
 // Reads one number, length or pitch, as it's written. A literal is read whole before any operator
 // is looked for, which is why its hyphen and its fraction bar can't be taken for one.
+part proofs/literal
+
 import big { Integer, Nat, power }
 import scan { Scanner }
 import system
 import ./notation { inches_per_foot }
 import ./problem { Problem, Span }
+import ./proofs/algebra { equal_below, equal_below_one, equal_sum, equal_wholeness }
 import ./ratio { Ratio }
-import ./spec/exact { Fraction, equal_below, equal_below_one, equal_sum, equal_wholeness }
+import ./spec/exact { Fraction }
 import ./spec/spelling {
   Amount, Literal, amount_at, blank_count, could_join_at, digit_count, foot_mark_size, fraction_at,
   inch_mark_size, inches_at, is_fraction_at, is_number_at, joinable_inches_at, literal_at,
@@ -408,13 +411,4 @@ fn eat_any(edit input: Scanner, marks: [Text]) -> Bool {
 
 pub fn problem_since(input: Scanner, start: Size, message: Str) -> Problem {
   Problem { span: Span { start, end: input.offset() }, message }
-}
-
-proof fn joined_digits(first: [u8], second: [u8]) {
-  decreases second.size
-  claim power(10, second.size) == 10.power(second.size)
-  claim value_of_digits(first + second, 10)
-    == value_of_digits(first, 10) * 10.power(second.size) + value_of_digits(second, 10)
-
-  if second.size > 0 { joined_digits(first, second[..second.size - 1]) }
 }

@@ -2,12 +2,13 @@
 part proofs/notation
 
 import big { Integer, Nat }
+import ./proofs/algebra { equal_below_one, equal_sum }
 import ./proofs/number {
   fraction_is_one_number, is_digits, mixed_number_is_one_number, whole_is_one_number,
 }
 import ./ratio { Parts, Ratio }
 import ./real { Real }
-import ./spec/exact { Fraction, equal_below_one, equal_sum }
+import ./spec/exact { Fraction }
 import ./spec/spelling { amount_at, blank_count, inches_at, is_fraction_at, literal_at }
 
 pub const inches_per_foot = 12

@@ -16,12 +16,6 @@ pub spec fn Ratio.is_exactly(self, top: Int, bottom: Int) -> Bool {
   bottom != 0 and @top() * bottom == top * @bottom()
 }
 
-pub proof fn sign_follows_value(number: Integer) {
-  claim number.sign() == number.value().sign()
-
-  number.magnitude.equals_by_value(Nat.zero())
-}
-
 pub fn Ratio.new(numerator: Integer, denominator: Integer) -> Ratio {
   require not denominator.is_zero()
   claim result.is_exactly(numerator.value(), denominator.value())

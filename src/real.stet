@@ -4,10 +4,13 @@ part proofs/real
 
 import big { Integer }
 import ./product { Product }
-import ./ratio { Parts, Ratio, sign_follows_value }
+import ./proofs/algebra {
+  equal_product, over_one, sign_follows_value, square_of_product, times_one,
+}
+import ./ratio { Parts, Ratio }
 import ./root { Root }
 import ./root_sum { RootSum, first_bits }
-import ./spec/exact { Fraction, equal_product, over_one, square_of_product, times_one }
+import ./spec/exact { Fraction }
 
 // A number that equals a fraction is always `rational`, however it was reached.
 pub type Real = rational(Ratio) | irrational(Quotient)

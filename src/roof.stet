@@ -1,7 +1,10 @@
 // What a pitch and a run give.
+part proofs/roof
+
+import ./proofs/algebra { equal_product, equal_sum, equal_through, square_of_product }
 import ./ratio { Ratio }
 import ./real { Real }
-import ./spec/exact { Fraction, equal_product, equal_sum, equal_through, square_of_product }
+import ./spec/exact { Fraction }
 import ./value { Kind, Value, pitch_run }
 
 pub type Function = rise | slope
@@ -79,20 +82,6 @@ fn Function.per_inch_of_run(self, pitch: Ratio) -> Real {
       slope
     }
   }
-}
-
-proof fn Function.scales_with_run(
-  self,
-  pitch: Ratio,
-  run: Fraction,
-  per_inch: Fraction,
-  side: Fraction,
-) {
-  require per_inch.equals(@square(pitch, Fraction { top: 1 })), side.equals(run.times(per_inch))
-  claim side.equals(@square(pitch, run))
-
-  unit = @square(pitch, Fraction { top: 1 })
-  equal_product(side, run, per_inch, run, unit)
 }
 
 pub fn Function.usage(self) -> Text { "{@name} takes a pitch and a run, as in {@name}(6:12, 10')" }

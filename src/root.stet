@@ -1,7 +1,10 @@
 // Square roots of fractions, held exactly.
+part proofs/root
+
 import big { Integer, Nat }
+import ./proofs/algebra { equal_through, square_of_product }
 import ./ratio { Ratio }
-import ./spec/exact { Fraction, equal_through, square_of_product }
+import ./spec/exact { Fraction }
 
 // A number whose square is a fraction. It's held as that square, with the number's own sign, so
 // -√2 is -2 and 3 is 9.
@@ -131,11 +134,4 @@ fn floor_sqrt(square: Nat) -> Nat {
   }
 
   root
-}
-
-proof fn at_most_root(number: Int, top: Int, bottom: Int) {
-  require bottom > 0, signed_square_of(number) * bottom <= top
-  claim number <= signed_root_of(top.floor_div(bottom))
-
-  prove signed_square_of(number) <= top.floor_div(bottom)
 }

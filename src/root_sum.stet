@@ -1,8 +1,9 @@
 // Sums of square roots, such as 3 + 2√5 - √13, held exactly.
 import big { Integer, Nat, power }
-import ./ratio { Ratio, sign_follows_value }
+import ./proofs/algebra { equal_through, sign_follows_value }
+import ./ratio { Ratio }
 import ./root { Root }
-import ./spec/exact { Fraction, equal_through }
+import ./spec/exact { Fraction }
 
 // Like roots are always combined: no root here is zero, and none is a fraction times another. Such
 // roots are linearly independent (Besicovitch, 1940), so a sum is zero only if it has none.
