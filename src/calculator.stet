@@ -8,28 +8,11 @@ import ./proofs/grade { grade_is_refused }
 import ./proofs/spoiled_setting { hidden_setting_is_refused }
 import ./ratio { Parts, Ratio }
 import ./real { Real }
-import ./spec/spacing { has_grade, plain_part, setting_of, words_of }
+import ./spec/comment { has_grade, spans_lines }
+import ./spec/setting { expression_in, mentions, plain_part, sets, setting_of }
 import ./value { Refusal, Value, pitch_run }
 
 const stray_line_break = "unexpected line break: a line has to end with LF or CR LF"
-
-// Whether a reader could see more than one line in the text. These are Unicode's mandatory breaks.
-spec fn spans_lines(text: Str) -> Bool {
-  any c in text.chars { c is '\n'..='\r' | '\u{85}' | '\u{2028}' | '\u{2029}' }
-}
-
-// Whether the line sets this name or tries to, in whatever capitals.
-spec fn sets(line: Str, name: Str) -> Bool {
-  setting_of(plain_part(line)) is some(setting)
-    and setting.name.lower_ascii() == name.lower_ascii().bytes
-}
-
-// The part of the line that's worked out.
-spec fn expression_in(line: [u8]) -> [u8] { line[(setting_of(line)?.start else 0)..] }
-
-spec fn mentions(expression: [u8], name: [u8]) -> Bool {
-  words_of(expression) is some(words) and any word in words { word.meaning == :name(name) }
-}
 
 // Returns none for a line that's blank or only a comment. A length is rounded to 1/per_inch.
 pub fn answer(line: Str, place: Place, edit names: Names, per_inch: Parts) -> Text? {

@@ -1,12 +1,13 @@
 // Splits a line into tokens. This is where spacing settles what a hyphen or a slash means.
 import scan { Scanner }
-import ./literal { after_blanks, blanks, has_moved, is_worth, problem_since, skip_blanks }
+import ./literal { after_blanks, blanks, has_moved, problem_since, skip_blanks }
 import ./problem { Problem, Span }
 import ./roof { Function }
-import ./spec/spacing {
-  Meaning, Word, is_name_or_group_at, name_size, setting_of, word_at, words_from, words_of,
+import ./spec/setting { setting_of }
+import ./spec/spacing { Word, is_name_or_group_at, name_size, word_at, words_from, words_of }
+import ./spec/tokens {
+  are_words, could_stop_short, ends_with_tight_slash, is_no_numerator, means, stands_apart,
 }
-import ./spec/spelling { digit_count }
 import ./value { Operator, Value }
 
 pub type Symbol =
@@ -37,60 +38,6 @@ const grade_or_comment =
   "this # is ambiguous: to start a comment, put a space after it, as in 8' # #2 fir"
 
 const name_bytes = ascii_set_where(c => c is 'a'..='z' | 'A'..='Z' | '0'..='9' | '_')
-
-// Whether there's a space, a tab or an end of the line on both sides of the span.
-pub spec fn stands_apart(line: [u8], span: Span) -> Bool {
-  (line.get(span.start - 1) is none | some(' ' | '\t'))
-    and (line.get(span.end) is none | some(' ' | '\t'))
-}
-
-spec fn is_no_numerator(symbol: Symbol) -> Bool {
-  symbol is :name(_) | :close | :literal(Value { kind: :length, .. })
-}
-
-// Whether the tokens end with a dividing slash that touches something, and then any minus signs.
-spec fn ends_with_tight_slash(line: [u8], tokens: [Token]) -> Bool {
-  last = tokens.last() else return false
-  if last.symbol is :minus_sign {
-    return ends_with_tight_slash(line, tokens[..tokens.size - 1])
-  }
-
-  last.symbol is :operator(:divide) and not stands_apart(line, last.span)
-}
-
-// Whether a reader could stop after a number's or a length's first digits, and take the rest of it
-// for a division or a subtraction.
-spec fn could_stop_short(line: [u8], token: Token) -> Bool {
-  if token.span.start > line.size { return false }
-  stop = token.span.start + digit_count(line[token.span.start..])
-  token.symbol is :literal(Value { kind: :number | :length, .. })
-    and stop < token.span.end
-    and line.get(stop) is some('/' | '-')
-}
-
-pub spec fn means(symbol: Symbol, meaning: Meaning) -> Bool {
-  match symbol {
-    :literal(value) => meaning is :literal(spelled) and is_worth(value, spelled)
-    :name(name) => meaning is :name(spelled) and spelled == name.bytes
-    :operator(operator) => meaning == :operator(operator)
-    :minus_sign => meaning is :minus_sign
-    :open(function) => meaning == :open(function)
-    :comma => meaning is :comma
-    :close => meaning is :close
-  }
-}
-
-pub spec fn are_words(tokens: [Token], words: [Word]) -> Bool {
-  tokens.size == words.size and every i, token in tokens {
-    token.span.start == words[i].start
-      and token.span.end == words[i].end
-      and means(token.symbol, words[i].meaning)
-  }
-}
-
-spec fn is_scanning(input: Scanner, line: [u8]) -> Bool {
-  input.text == line and input.rest == line[input.offset()..]
-}
 
 // Returns none unless the line starts with a name and an =. What follows them doesn't matter.
 pub fn find_target(line: Str) -> Target? {
@@ -282,4 +229,8 @@ fn complaint_about(character: Char) -> Text {
     '!'..='~' => "unexpected character {character}"
     else => "unexpected character U+{Int(character).hex(4).upper_ascii()}"
   }
+}
+
+spec fn is_scanning(input: Scanner, line: [u8]) -> Bool {
+  input.text == line and input.rest == line[input.offset()..]
 }

@@ -15,6 +15,7 @@ import ./spec/spelling {
   inch_mark_size, inches_at, is_fraction_at, is_number_at, joinable_inches_at, literal_at,
   marked_inches_at, is_ambiguous_divisor_at,
 }
+import ./spec/tokens { is_worth }
 import ./value { Value, pitch_run }
 
 pub const blanks = ascii_set(" \t")
@@ -41,12 +42,6 @@ pub fn starts_literal(text: Str) -> Bool {
 }
 
 pub fn is_unit_mark(text: Str) -> Bool { foot_marks.has(text) or inch_marks.has(text) }
-
-pub spec fn is_worth(value: Value, spelled: Literal) -> Bool {
-  value.kind == spelled.kind
-    and value.amount is :rational(ratio)
-    and ratio.value().equals(spelled.value)
-}
 
 pub fn read(edit input: Scanner) -> Value {
   require starts_literal(input.rest)

@@ -1,7 +1,9 @@
 // The proof that a line's first # is where its words end, so that a grade there is refused. Like
 // slash.stet, it follows the rules from lengths up to lines, and never runs.
 import ../lexer { Position }
-import ../spec/spacing { has_grade, position_after, setting_of, word_at, words_from, words_of }
+import ../spec/comment { has_grade }
+import ../spec/setting { setting_of }
+import ../spec/spacing { position_after, word_at, words_from, words_of }
 import ../spec/spelling { amount_at, blank_count, foot_mark_size, inches_at, literal_at }
 
 // What follows a name's = is refused too, unless it has no words at all.

@@ -1,5 +1,6 @@
 // The proofs that a line counts as setting its name, whatever follows its = or is hidden before it.
-import ../spec/spacing { Setting, is_plain, name_size, plain_part, setting_of, words_of }
+import ../spec/setting { Setting, is_plain, plain_part, setting_of }
+import ../spec/spacing { name_size, words_of }
 import ../spec/spelling { blank_count }
 import ./blanks { blanks_end, is_blanks }
 

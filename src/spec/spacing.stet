@@ -107,30 +107,6 @@ pub spec fn words_from(line: [u8], at: Int, position: Position) -> [Word]? {
 
 pub spec fn words_of(line: [u8]) -> [Word]? { words_from(line, 0, :before_value) }
 
-// The name that a line sets, and where its expression starts.
-pub spec data Setting { name: [u8], start: Int }
-
-// Returns none unless the line starts with a name and an =, with any blanks before either.
-pub spec fn setting_of(line: [u8]) -> Setting? {
-  claim if result is some(setting) { 0 < setting.start <= line.size }
-
-  text = line[blank_count(line)..]
-  size = name_size(text)
-  gap = blank_count(text[size..])
-  if size == 0 or text.get(size + gap) != '=' { return none }
-  Setting { name: text[..size], start: blank_count(line) + size + gap + 1 }
-}
-
-pub spec fn is_plain(byte: u8) -> Bool { byte == '\t' or 32 <= byte <= 126 }
-
-// The line with every character left out but tabs and printable ASCII.
-pub spec fn plain_part(line: [u8]) -> [u8] { line.filter(c => is_plain(c)) }
-
-// Whether the line's first # comes after more than blanks, and touches a digit, as in 8' #2.
-pub spec fn has_grade(line: [u8]) -> Bool {
-  line.find('#') is some(at) and blank_count(line) < at and line.get(at + 1) is some('0'..='9')
-}
-
 pub spec fn is_literal(word: Word, kind: Kind, value: Fraction) -> Bool {
   word.meaning is :literal(literal) and literal.kind == kind and literal.value == value
 }
