@@ -1,10 +1,12 @@
 // Splits a line into tokens. This is where spacing settles what a hyphen or a slash means.
 import scan { Scanner }
-import ./literal { after_blanks, blanks, has_moved, problem_since, skip_blanks }
+import ./literal
 import ./problem { Problem, Span }
 import ./roof { Function }
+import ./scanning { after_blanks, blanks, eat_name, problem_at, problem_since, skip_blanks }
+import ./spec/scanner { is_scanning }
 import ./spec/setting { setting_of }
-import ./spec/spacing { Word, is_name_or_group_at, name_size, word_at, words_from, words_of }
+import ./spec/spacing { Word, is_name_or_group_at, word_at, words_from, words_of }
 import ./spec/tokens {
   are_words, could_stop_short, ends_with_tight_slash, is_no_numerator, means, stands_apart,
 }
@@ -36,8 +38,6 @@ pub const nothing_to_subtract_from =
 
 const grade_or_comment =
   "this # is ambiguous: to start a comment, put a space after it, as in 8' # #2 fir"
-
-const name_bytes = ascii_set_where(c => c is 'a'..='z' | 'A'..='Z' | '0'..='9' | '_')
 
 // Returns none unless the line starts with a name and an =. What follows them doesn't matter.
 pub fn find_target(line: Str) -> Target? {
@@ -132,8 +132,7 @@ pub fn refuse_grade(line: Str, at: Size) {
 
   rest = after_blanks(line[at..])
   if rest.starts_with("#") and rest.get(1) is some('0'..='9') {
-    start = line.size - rest.size
-    fail Problem { span: Span { start, end: start + 1 }, message: grade_or_comment }
+    fail problem_at(line.size - rest.size, grade_or_comment)
   }
 }
 
@@ -194,16 +193,6 @@ fn read_symbol(edit input: Scanner, position: Position) -> Symbol {
   }
 }
 
-// Returns an empty text if no name comes next.
-fn eat_name(edit input: Scanner) -> Str {
-  from input
-  spec count = name_size((old input).rest)
-  claim has_moved(old input, input, count) and result == (old input).rest.bytes[..count]
-
-  if input.peek_byte() is not some('a'..='z' | 'A'..='Z') { return "" }
-  input.eat_while(name_bytes)
-}
-
 fn starts_name_or_group(text: Str) -> Bool {
   after_blanks(text).get(0) is some('a'..='z' | 'A'..='Z' | '(')
 }
@@ -229,8 +218,4 @@ fn complaint_about(character: Char) -> Text {
     '!'..='~' => "unexpected character {character}"
     else => "unexpected character U+{Int(character).hex(4).upper_ascii()}"
   }
-}
-
-spec fn is_scanning(input: Scanner, line: [u8]) -> Bool {
-  input.text == line and input.rest == line[input.offset()..]
 }

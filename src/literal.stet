@@ -9,7 +9,12 @@ import ./notation { inches_per_foot }
 import ./problem { Problem, Span }
 import ./proofs/algebra { equal_below, equal_below_one, equal_sum, equal_wholeness }
 import ./ratio { Ratio }
+import ./scanning {
+  after_blanks, after_digits, digits, eat_any, eat_digits, problem_at, problem_since, skip_blanks,
+  starts_with_digit,
+}
 import ./spec/exact { Fraction }
+import ./spec/scanner { has_moved, has_read }
 import ./spec/spelling {
   Amount, Literal, amount_at, blank_count, could_join_at, digit_count, foot_mark_size, fraction_at,
   inch_mark_size, inches_at, is_fraction_at, is_number_at, joinable_inches_at, literal_at,
@@ -17,9 +22,6 @@ import ./spec/spelling {
 }
 import ./spec/tokens { is_worth }
 import ./value { Value, pitch_run }
-
-pub const blanks = ascii_set(" \t")
-const digits = ascii_set("0123456789")
 
 // Phones and word processors turn straight quotes into curly ones or primes.
 const foot_marks: List<Text> = ["'", "’", "′"]
@@ -104,9 +106,8 @@ pub fn refuse_ambiguous_divisor(input: Scanner) {
   // Nothing can be divided by a pitch, however it's written.
   if after_digits(after_digits(fraction)[1..]).starts_with(":") { return }
 
-  start = input.text.size - rest.size
   message = if rest.starts_with("-") { mixed_number_or_subtraction } else { fraction_or_division }
-  fail Problem { span: Span { start, end: start + 1 }, message }
+  fail problem_at(input.text.size - rest.size, message)
 }
 
 // Reads what follows a pitch's colon, and returns whether it's 12.
@@ -143,8 +144,7 @@ fn read_after_feet(edit input: Scanner, feet: Ratio) -> Ratio {
     read_blanks_and_inches(edit input, feet)
   } else if could_join(input.rest) and feet.is_whole() {
     skip_blanks(edit input)
-    span = Span { start: input.offset(), end: input.offset() + 1 }
-    fail Problem { span, message: dimension_or_subtraction }
+    fail problem_at(input.offset(), dimension_or_subtraction)
   } else {
     return feet_in_inches
   }
@@ -172,11 +172,10 @@ fn read_hyphen_and_inches(edit input: Scanner, feet: Ratio) -> Ratio {
   claim succeeds == (spelled is not none and feet.top() % feet.bottom() == 0)
   claim if succeeds { has_read(old input, input, spelled, result) }
 
-  start = input.offset()
+  hyphen = input.offset()
   _ = input.eat("-")
-  hyphen = Span { start, end: input.offset() }
   if read_joinable_inches(edit input) is some(inches) and feet.is_whole() { return inches }
-  fail Problem { span: hyphen, message: hyphen_joins_nothing }
+  fail problem_at(hyphen, hyphen_joins_nothing)
 }
 
 // Reads what follows the foot mark in 8' 3" or 8'3".
@@ -248,20 +247,6 @@ fn read_marked_inches(edit input: Scanner) -> Ratio? {
   }
 
   inches
-}
-
-// Whether the scanner has moved on by just this many bytes.
-pub spec fn has_moved(before: Scanner, after: Scanner, size: Int) -> Bool {
-  0 <= size <= before.rest.size
-    and after.text == before.text
-    and after.rest == before.rest.bytes[size..]
-}
-
-// Whether just the bytes of `amount` were read, and their exact value was given.
-spec fn has_read(before: Scanner, after: Scanner, amount: Amount?, given: Ratio) -> Bool {
-  amount is some(spelled)
-    and has_moved(before, after, spelled.size)
-    and given.value().equals(spelled.value)
 }
 
 // Reads 3, 3.5, .5, 1/2, 3-1/2 or 3 1/2.
@@ -337,34 +322,6 @@ fn starts_fraction(text: Str) -> Bool {
     and starts_with_digit(bottom)
 }
 
-fn starts_with_digit(text: Str) -> Bool { text.get(0) is some('0'..='9') }
-
-fn after_digits(text: Str) -> Str {
-  claim result == text.bytes[digit_count(text)..]
-
-  text[text.skip(0, digits)..]
-}
-
-pub fn after_blanks(text: Str) -> Str {
-  claim result == text.bytes[blank_count(text)..]
-
-  text[text.skip(0, blanks)..]
-}
-
-fn eat_digits(edit input: Scanner) -> Str {
-  from input
-  spec count = digit_count((old input).rest)
-  claim has_moved(old input, input, count) and result == (old input).rest.bytes[..count]
-
-  input.eat_while(digits)
-}
-
-pub fn skip_blanks(edit input: Scanner) {
-  claim has_moved(old input, input, blank_count((old input).rest))
-
-  input.skip_while(blanks)
-}
-
 fn digits_value(text: Str) -> Integer {
   claim result.value() == value_of_digits(text, 10)
 
@@ -384,26 +341,4 @@ fn eat_inch_mark(edit input: Scanner) -> Bool {
   claim result == (size > 0) and has_moved(old input, input, size)
 
   eat_any(edit input, inch_marks)
-}
-
-fn eat_any(edit input: Scanner, marks: [Text]) -> Bool {
-  spec text = (old input).rest.bytes
-  claim if result {
-    any mark in marks {
-      text.starts_with(mark) and has_moved(old input, input, mark.size)
-    }
-  } else {
-    has_moved(old input, input, 0) and every mark in marks { not text.starts_with(mark) }
-  }
-
-  for mark in marks {
-    proof utf8_match(text, mark, 0)
-    if input.eat(mark) { return true }
-  }
-
-  false
-}
-
-pub fn problem_since(input: Scanner, start: Size, message: Str) -> Problem {
-  Problem { span: Span { start, end: input.offset() }, message }
 }
