@@ -26,8 +26,8 @@ pub data Token { symbol: Symbol, span: Span }
 // What a token comes after, which helps to settle what a hyphen or a slash means.
 pub type Position =
   | before_value
-  | after_tight_slash  // After a slash that divides without both its blanks, and any minus signs.
-  | after_digits       // After a plain number or a pitch, where a slash could be a fraction bar.
+  | after_tight_slash      // After a dividing slash that lacks a blank, and any minus signs.
+  | after_number_or_pitch  // Here a slash could be a fraction bar.
   | after_other_value
 
 // The start of a line that sets a name. `end` is just past the =.
@@ -120,7 +120,7 @@ pub fn tokenize(line: Str) -> List<Token> {
     symbol = read_symbol(edit input, position)
     span = Span { start, end: input.offset() }
     spec done += if word_at(line, start, position) is some(word) { [word] } else { [] }
-    position = position.after(symbol, has_gaps(line, span))
+    position = position.after(symbol, is_between_blanks(line, span))
     tokens.push(Token { symbol, span })
   }
 }
@@ -136,11 +136,11 @@ pub fn refuse_grade(line: Str, at: Size) {
   }
 }
 
-fn Position.after(self, symbol: Symbol, is_spaced: Bool) -> Position {
+fn Position.after(self, symbol: Symbol, has_both_blanks: Bool) -> Position {
   match symbol {
-    :literal(value) if value.kind != :length => :after_digits
+    :literal(value) if value.kind != :length => :after_number_or_pitch
     :literal(_) | :name(_) | :close => :after_other_value
-    :operator(:divide) if not is_spaced => :after_tight_slash
+    :operator(:divide) if not has_both_blanks => :after_tight_slash
     :minus_sign => self
     :operator(_) | :open(_) | :comma => :before_value
   }
@@ -174,19 +174,19 @@ fn read_symbol(edit input: Scanner, position: Position) -> Symbol {
   }
 
   character = input.next() else panic("the caller has checked for the end of the line")
-  is_spaced = has_gaps(input.text, Span { start, end: input.offset() })
+  has_both_blanks = is_between_blanks(input.text, Span { start, end: input.offset() })
   match character {
     '(' => :open(none)
     ',' => :comma
     ')' => :close
     '+' if not input.rest.starts_with("-") => :operator(:add)
     '*' => :operator(:multiply)
-    '-' if is_spaced => :operator(:subtract)
-    '/' if is_spaced or position == :after_other_value or starts_name_or_group(input.rest) =>
+    '-' if has_both_blanks => :operator(:subtract)
+    '/' if has_both_blanks or position == :after_other_value or starts_name_or_group(input.rest) =>
       :operator(:divide)
 
     // A slash stands in for a blank here, so that span/- 2 is refused as span / - 2 is.
-    '-' if input.text.get(start - 1) == '/' and is_gap(input.text, input.offset()) =>
+    '-' if input.text.get(start - 1) == '/' and counts_as_blank(input.text, input.offset()) =>
       fail problem_since(input, start, nothing_to_subtract_from)
     '-' if position is :before_value | :after_tight_slash => :minus_sign
     else => fail problem_since(input, start, complaint_about(character))
@@ -197,11 +197,12 @@ fn starts_name_or_group(text: Str) -> Bool {
   after_blanks(text).get(0) is some('a'..='z' | 'A'..='Z' | '(')
 }
 
-fn has_gaps(line: Str, span: Span) -> Bool {
-  is_gap(line, span.start - 1) and is_gap(line, span.end)
+fn is_between_blanks(line: Str, span: Span) -> Bool {
+  counts_as_blank(line, span.start - 1) and counts_as_blank(line, span.end)
 }
 
-fn is_gap(line: Str, at: Int) -> Bool {
+// Either end of the line counts as a blank.
+fn counts_as_blank(line: Str, at: Int) -> Bool {
   byte = line.get(at) else return true
   blanks.has(byte)
 }

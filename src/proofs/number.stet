@@ -99,7 +99,7 @@ pub proof fn bar_is_not_division(inches: [u8], top: [u8], bottom: [u8]) {
   prove line == inches + rest and line[at..] == rest and line[at + 4..] == top + "/" + bottom + []
   whole_is_one_number(inches, rest)
   fraction_is_one_number(top, bottom, [])
-  prove words_from(line, line.size, :after_digits) == some([])
+  prove words_from(line, line.size, :after_number_or_pitch) == some([])
   prove words_from(line, at + 3, :before_value) is some([word])
       and is_literal(word, :number, divisor) by {
     prove blank_count(line[at + 3..]) == 1

@@ -34,30 +34,34 @@ pub spec fn is_name_or_group_at(line: [u8], at: Int) -> Bool {
   name_size(next) > 0 or next.get(0) == '('
 }
 
-spec fn is_spaced_at(line: [u8], at: Int) -> Bool {
+spec fn has_blanks_beside(line: [u8], at: Int) -> Bool {
   is_blank_at(line, at - 1) and is_blank_at(line, at + 1)
 }
 
 pub spec fn position_after(line: [u8], word: Word, before: Position) -> Position {
   match word.meaning {
     :name(_) | :close => :after_other_value
-    :literal(literal) => if literal.kind == :length { :after_other_value } else { :after_digits }
-    :operator(:divide) if not is_spaced_at(line, word.start) => :after_tight_slash
+    :literal(literal) => if literal.kind == :length {
+      :after_other_value
+    } else {
+      :after_number_or_pitch
+    }
+    :operator(:divide) if not has_blanks_beside(line, word.start) => :after_tight_slash
     :minus_sign => before
     else => :before_value
   }
 }
 
 spec fn sign_at(line: [u8], at: Int, position: Position) -> Meaning? {
-  is_spaced = is_spaced_at(line, at)
+  has_both_blanks = has_blanks_beside(line, at)
   match line.get(at) {
     some('(') => :open(none)
     some(',') => :comma
     some(')') => :close
     some('+') if line.get(at + 1) != '-' => :operator(:add)
     some('*') => :operator(:multiply)
-    some('-') if is_spaced => :operator(:subtract)
-    some('/') if is_spaced or position == :after_other_value => :operator(:divide)
+    some('-') if has_both_blanks => :operator(:subtract)
+    some('/') if has_both_blanks or position == :after_other_value => :operator(:divide)
     some('/') if is_name_or_group_at(line, at + 1) => :operator(:divide)
     some('-') if line.get(at - 1) == '/' and is_blank_at(line, at + 1) => none
     some('-') if position is :before_value | :after_tight_slash => :minus_sign
