@@ -3,10 +3,14 @@ import scan { Scanner }
 import ./literal
 import ./problem { Problem, Span }
 import ./roof { Function }
-import ./scanning { after_blanks, blanks, eat_name, problem_at, problem_since, skip_blanks }
+import ./scanning {
+  after_blanks, after_digits, after_fraction, blanks, eat_name, problem_at, problem_since,
+  skip_blanks,
+}
 import ./spec/scanner { is_scanning }
 import ./spec/setting { setting_of }
 import ./spec/spacing { Word, is_name_or_group_at, word_at, words_from, words_of }
+import ./spec/spelling { is_ambiguous_divisor_at, is_number_at }
 import ./spec/tokens {
   are_words, could_stop_short, ends_with_tight_slash, is_no_numerator, means, stands_apart,
 }
@@ -38,6 +42,11 @@ pub const nothing_to_subtract_from =
 
 const grade_or_comment =
   "this # is ambiguous: to start a comment, put a space after it, as in 8' # #2 fir"
+
+const fraction_or_division =
+  "this slash is ambiguous: write 12' / 3/4 to divide by a fraction, or 12' / 3 / 4 to divide twice"
+
+const mixed_number_or_subtraction = `this hyphen is ambiguous: write 12' / 2-3/4" to divide by a mixed number, or 12' / 2 - 3/4" to subtract`
 
 // Returns none unless the line starts with a name and an =. What follows them doesn't matter.
 pub fn find_target(line: Str) -> Target? {
@@ -159,7 +168,7 @@ fn read_symbol(edit input: Scanner, position: Position) -> Symbol {
   }
 
   if literal.starts_literal(input.rest) {
-    if position == :after_tight_slash { literal.refuse_ambiguous_divisor(input) }
+    refuse_ambiguous_divisor(input, position)
     return :literal(literal.read(edit input))
   }
 
@@ -191,6 +200,27 @@ fn read_symbol(edit input: Scanner, position: Position) -> Symbol {
     '-' if position is :before_value | :after_tight_slash => :minus_sign
     else => fail problem_since(input, start, complaint_about(character))
   }
+}
+
+// After a slash that lacks a blank, a number or a length may not start with a fraction or a
+// hyphenated mixed number. Its bar or its hyphen could be an operator that lacks blanks too.
+fn refuse_ambiguous_divisor(input: Scanner, position: Position) {
+  proved require is_number_at(input.rest)
+  claim fails == (position == :after_tight_slash and is_ambiguous_divisor_at(input.rest))
+
+  if position != :after_tight_slash { return }
+
+  // In 3/4 the sign that's in doubt is the bar, and in 2-3/4 it's the hyphen.
+  from_sign = after_digits(input.rest)
+  fraction = from_sign.strip_prefix("-") else input.rest
+  ending = after_fraction(fraction) else return
+
+  // Nothing can be divided by a pitch, so that's refused later, for its units.
+  if ending.starts_with(":") { return }
+
+  is_mixed = from_sign.starts_with("-")
+  message = if is_mixed { mixed_number_or_subtraction } else { fraction_or_division }
+  fail problem_at(input.text.size - from_sign.size, message)
 }
 
 fn starts_name_or_group(text: Str) -> Bool {

@@ -10,15 +10,15 @@ import ./problem { Problem, Span }
 import ./proofs/algebra { equal_below, equal_below_one, equal_sum, equal_wholeness }
 import ./ratio { Ratio }
 import ./scanning {
-  after_blanks, after_digits, digits, eat_any, eat_digits, problem_at, problem_since, skip_blanks,
-  starts_with_digit,
+  after_blanks, digits, eat_any, eat_digits, problem_at, problem_since, skip_blanks,
+  starts_fraction, starts_with_digit,
 }
 import ./spec/exact { Fraction }
 import ./spec/scanner { has_moved, has_read }
 import ./spec/spelling {
   Amount, Literal, amount_at, blank_count, could_join_at, digit_count, foot_mark_size, fraction_at,
   inch_mark_size, inches_at, is_fraction_at, is_number_at, joinable_inches_at, literal_at,
-  marked_inches_at, is_ambiguous_divisor_at,
+  marked_inches_at,
 }
 import ./spec/tokens { is_worth }
 import ./value { Value, pitch_run }
@@ -31,11 +31,6 @@ const hyphen_joins_nothing = `this hyphen is ambiguous: put a space on each side
 
 const dimension_or_subtraction =
   `this hyphen is ambiguous: write 8'-3" for one length, or 8' 0" - 3" to subtract`
-
-const fraction_or_division =
-  "this slash is ambiguous: write 12' / 3/4 to divide by a fraction, or 12' / 3 / 4 to divide twice"
-
-const mixed_number_or_subtraction = `this hyphen is ambiguous: write 12' / 2-3/4" to divide by a mixed number, or 12' / 2 - 3/4" to subtract`
 
 pub fn starts_literal(text: Str) -> Bool {
   claim result == is_number_at(text)
@@ -90,24 +85,6 @@ pub fn read(edit input: Scanner) -> Value {
   }
 
   Value { kind: :number, amount: :rational(amount) }
-}
-
-// Fails if a number or a length comes next that starts with a fraction or a hyphenated mixed
-// number. After a slash that lacks a blank, its bar or its hyphen could be an operator that lacks
-// them too.
-pub fn refuse_ambiguous_divisor(input: Scanner) {
-  proved require is_number_at(input.rest)
-  claim fails == is_ambiguous_divisor_at(input.rest)
-
-  rest = after_digits(input.rest)
-  fraction = rest.strip_prefix("-") else input.rest
-  if not starts_fraction(fraction) { return }
-
-  // Nothing can be divided by a pitch, however it's written.
-  if after_digits(after_digits(fraction)[1..]).starts_with(":") { return }
-
-  message = if rest.starts_with("-") { mixed_number_or_subtraction } else { fraction_or_division }
-  fail problem_at(input.text.size - rest.size, message)
 }
 
 // Reads what follows a pitch's colon, and returns whether it's 12.
@@ -312,14 +289,6 @@ fn read_fraction(edit input: Scanner) -> Ratio {
   }
 
   Ratio(top, bottom)
-}
-
-fn starts_fraction(text: Str) -> Bool {
-  claim result == is_fraction_at(text)
-
-  starts_with_digit(text)
-    and after_digits(text).strip_prefix("/") is some(bottom)
-    and starts_with_digit(bottom)
 }
 
 fn digits_value(text: Str) -> Integer {

@@ -3,7 +3,7 @@ import scan { Scanner }
 import ./problem { Problem, Span }
 import ./spec/scanner { has_moved }
 import ./spec/spacing { name_size }
-import ./spec/spelling { blank_count, digit_count }
+import ./spec/spelling { blank_count, digit_count, is_fraction_at }
 
 pub const blanks = ascii_set(" \t")
 pub const digits = ascii_set("0123456789")
@@ -35,6 +35,22 @@ pub fn eat_digits(edit input: Scanner) -> Str {
   claim has_moved(old input, input, count) and result == (old input).rest.bytes[..count]
 
   input.eat_while(digits)
+}
+
+pub fn starts_fraction(text: Str) -> Bool {
+  claim result == is_fraction_at(text)
+
+  starts_with_digit(text)
+    and after_digits(text).strip_prefix("/") is some(bottom)
+    and starts_with_digit(bottom)
+}
+
+// Returns none unless the text starts with digits, a bar and more digits.
+pub fn after_fraction(text: Str) -> Str? {
+  if not starts_fraction(text) { return none }
+
+  below_bar = after_digits(text).trim_prefix("/")
+  after_digits(below_bar)
 }
 
 // Returns an empty text if no name comes next.
