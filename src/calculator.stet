@@ -2,7 +2,7 @@
 import ./lexer
 import ./names { Names }
 import ./notation { spells_length }
-import ./parser { Action, Step }
+import ./parser
 import ./problem { Place, Problem, Span }
 import ./proofs/grade { grade_is_refused }
 import ./proofs/spoiled_setting { hidden_setting_is_refused }
@@ -10,7 +10,8 @@ import ./ratio { Parts, Ratio }
 import ./real { Real }
 import ./spec/comment { has_grade, spans_lines }
 import ./spec/setting { expression_in, mentions, plain_part, sets, setting_of }
-import ./value { Refusal, Value, pitch_run }
+import ./stack_machine
+import ./value { Value, pitch_run }
 
 const stray_line_break = "unexpected line break: a line has to end with LF or CR LF"
 
@@ -101,7 +102,7 @@ fn value_of(expression: Str, names: Names) -> Value? {
   tokens = lexer.tokenize(expression)
   if tokens.is_empty() { return none }
 
-  evaluate(parser.parse(tokens, names))
+  stack_machine.run(parser.parse(tokens, names))
 }
 
 fn refuse_line_break(line: Str) {
@@ -124,42 +125,6 @@ fn find_line_break(text: Str) -> Span? {
   }
 
   none
-}
-
-fn evaluate(steps: [Step]) -> Value {
-  var stack = List<Value>()
-  for step in steps {
-    value = perform(step.action, edit stack) catch Refusal(refusal) {
-      fail Problem { span: step.span, message: refusal.message() }
-    }
-
-    stack.push(value)
-  }
-
-  pop(edit stack)
-}
-
-// Takes the action's operands off the stack, and returns its result.
-fn perform(action: Action, edit stack: List<Value>) -> Value {
-  match action {
-    :push(literal) => literal
-    :negate => pop(edit stack).negate()
-    :apply(operator) => {
-      right = pop(edit stack)
-      operator.apply(pop(edit stack), right)
-    }
-    :call(call) => {
-      run = pop(edit stack)
-      call.function.call(pop(edit stack), run) catch bad {
-        span = if bad is :not_a_pitch(_) { call.pitch } else { call.run }
-        fail Problem { span, message: bad.message() }
-      }
-    }
-  }
-}
-
-fn pop(edit stack: List<Value>) -> Value {
-  stack.pop() else panic("the parser gives every step its operands")
 }
 
 fn answer_text(value: Value, per_inch: Parts) -> Text {
