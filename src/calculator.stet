@@ -9,8 +9,9 @@ import ./proofs/spoiled_setting { hidden_setting_is_refused }
 import ./ratio { Parts, Ratio }
 import ./real { Real }
 import ./spec/comment { has_grade, spans_lines }
-import ./spec/setting { expression_in, mentions, plain_part, sets, setting_of }
+import ./spec/setting { expression_in, mentions, sets, setting_of }
 import ./stack_machine
+import ./target { Target, find_name_to_set, find_name_to_take_away }
 import ./value { Value, pitch_run }
 
 const stray_line_break = "unexpected line break: a line has to end with LF or CR LF"
@@ -34,7 +35,7 @@ pub fn answer(line: Str, place: Place, edit names: Names, per_inch: Parts) -> Te
     if sets(line, name) and succeeds {
       setting_of(line) is some(setting)
         and names.entry(name) is some(:value(value))
-        and value_of(line[setting.start..], old names) == value
+        and evaluate(line[setting.start..], old names) == value
     }
   }
 
@@ -53,49 +54,41 @@ pub fn answer(line: Str, place: Place, edit names: Names, per_inch: Parts) -> Te
   }
 
   proof hidden_setting_is_refused(line)
-  work_out(line, edit names, per_inch) catch problem {
-    plain = plain_text(line)
-    if lexer.find_target(plain) is some(target) { names.set(target.name, :failed(place)) }
+  {
+    refuse_line_break(line)
+    match find_name_to_set(line) {
+      some(target) => set_name(line, target, edit names, per_inch)
+      none => format_value(try evaluate(line, names), per_inch)
+    }
+  } catch problem {
+    if find_name_to_take_away(line) is some(name) { names.set(name, :failed(place)) }
     fail problem
   }
 }
 
-// Changes no name if it fails.
-fn work_out(line: Str, edit names: Names, per_inch: Parts) -> Text? {
-  target = lexer.find_target(line) else {
-    refuse_line_break(line)
-    return answer_text(try value_of(line, names), per_inch)
+// Sets the name to what follows its =, which is read as if it were a line by itself. Returns the
+// text to print, and changes no name if it fails.
+fn set_name(line: Str, target: Target, edit names: Names, per_inch: Parts) -> Text {
+  start = target.end
+  found = evaluate(line[start..], names) catch problem { fail problem.moved_by(start) }
+  value = found else {
+    // In x = #2 the lexer was only given the #2, and took it for a comment alone on its line.
+    lexer.refuse_grade(line, start)
+    fail Problem { span: Span { start, end: start }, message: parser.ends_early }
   }
 
-  value = value_after(line, target.end, names)
-  text = "{target.name} = {answer_text(value, per_inch)}"
+  text = "{target.name} = {format_value(value, per_inch)}"
   names.set(target.name, :value(value))
   text
 }
 
-// Leaves out all but tabs and printable ASCII, and so whatever pasting, joining files or saving as
-// UTF-16 may have hidden in the line.
-fn plain_text(line: Str) -> Text {
-  claim result == plain_part(line)
-
-  line.bytes.filter(c => c is '\t' | ' '..='~').into_text() else panic("ASCII is always UTF-8")
-}
-
-// Works out what follows a name's =, which ends at `start`, as if it were a line by itself.
-fn value_after(line: Str, start: Size, names: Names) -> Value {
-  refuse_line_break(line)
-  lexer.refuse_grade(line, start)
-  value = value_of(line[start..], names) catch problem { fail problem.moved_by(start) }
-  value else fail Problem { span: Span { start, end: start }, message: parser.ends_early }
-}
-
 // Returns none if the text is blank or only a comment.
-fn value_of(expression: Str, names: Names) -> Value? {
+fn evaluate(expression: Str, names: Names) -> Value? {
   claim every name: Text {
     if mentions(expression, name) and not names.has_value(name) { fails }
   }
 
-  // Rounding is left for answer_text.
+  // Rounding is left for format_value.
   claim Ratio.round never called
   claim Real.round never called
 
@@ -127,7 +120,7 @@ fn find_line_break(text: Str) -> Span? {
   none
 }
 
-fn answer_text(value: Value, per_inch: Parts) -> Text {
+fn format_value(value: Value, per_inch: Parts) -> Text {
   // What's printed is the rounded length, and reads back as that.
   claim if value.kind == :length {
     spells_length(result, value.amount.round(per_inch).value(), per_inch)

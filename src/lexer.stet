@@ -8,7 +8,6 @@ import ./scanning {
   skip_blanks,
 }
 import ./spec/scanner { is_scanning }
-import ./spec/setting { setting_of }
 import ./spec/spacing { Word, is_name_or_group_at, word_at, words_from, words_of }
 import ./spec/spelling { is_ambiguous_divisor_at, is_number_at }
 import ./spec/tokens {
@@ -34,9 +33,6 @@ pub type Position =
   | after_number_or_pitch  // Here a slash could be a fraction bar.
   | after_other_value
 
-// The start of a line that sets a name. `end` is just past the =.
-pub data Target { name: Str, end: Size }
-
 pub const nothing_to_subtract_from =
   "there's nothing to subtract from: a minus sign touches its value, as in -3"
 
@@ -47,23 +43,6 @@ const fraction_or_division =
   "this slash is ambiguous: write 12' / 3/4 to divide by a fraction, or 12' / 3 / 4 to divide twice"
 
 const mixed_number_or_subtraction = `this hyphen is ambiguous: write 12' / 2-3/4" to divide by a mixed number, or 12' / 2 - 3/4" to subtract`
-
-// Returns none unless the line starts with a name and an =. What follows them doesn't matter.
-pub fn find_target(line: Str) -> Target? {
-  claim match result {
-    some(target) => setting_of(line) is some(setting)
-      and setting.name == target.name.bytes
-      and setting.start == target.end
-    none => setting_of(line) is none
-  }
-
-  var input = scan.new(line)
-  skip_blanks(edit input)
-  name = eat_name(edit input)
-  skip_blanks(edit input)
-  if name.is_empty() or not input.eat("=") { return none }
-  Target { name, end: input.offset() }
-}
 
 // Stops at the end of the line, or at a comment.
 pub fn tokenize(line: Str) -> List<Token> {

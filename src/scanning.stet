@@ -1,4 +1,4 @@
-// Small steps through a line's text, which the lexer and the reader of literals share.
+// Small steps through a line's text, for all the code that reads one.
 import scan { Scanner }
 import ./problem { Problem, Span }
 import ./spec/scanner { has_moved }
