@@ -1,5 +1,6 @@
 // Products of sums of roots, which are what's below a quotient's bar. A sum can't be factored once
 // it's multiplied out, so a product keeps its factors, to tell what it has in common with another.
+import ./root { Root }
 import ./root_sum { RootSum }
 import ./spec/exact { Fraction }
 
@@ -24,7 +25,9 @@ pub fn Product.mul(self, other: Product) -> Product {
 // count as the same if one is a fraction or a single root times the other.
 pub fn Product.over(self, divisor: Product) -> (RootSum, Product) {
   if @factors.is_empty() or divisor.factors.is_empty() { return (@value, divisor) }
-  if @value.simple_multiple_of(divisor.value) is some(multiple) { return (multiple, Product.one()) }
+  if @value.single_multiple_of(divisor.value) is some(multiple) {
+    return (RootSum.from_root(multiple), Product.one())
+  }
 
   var above = @factors, below = List<Frozen<RootSum>>(), scale = RootSum.one()
   for factor in divisor.factors {
@@ -34,18 +37,17 @@ pub fn Product.over(self, divisor: Product) -> (RootSum, Product) {
     }
 
     above.remove(at)
-    scale = scale.mul(multiple)
+    scale = scale.mul(RootSum.from_root(multiple))
   }
 
   if above.size == @factors.size { return (@value, divisor) }
   (multiply_out(above).mul(scale), Product { value: multiply_out(below), factors: below })
 }
 
-// Finds one of `factors` that's a simple multiple of `sum`, and returns its position and that
-// multiple.
-fn find_multiple(factors: [Frozen<RootSum>], sum: RootSum) -> (Size, RootSum)? {
+// Finds one of `factors` that's a single root times `sum`, and returns its position and that root.
+fn find_multiple(factors: [Frozen<RootSum>], sum: RootSum) -> (Size, Root)? {
   for at, factor in factors {
-    if factor.value.simple_multiple_of(sum) is some(multiple) { return (at, multiple) }
+    if factor.value.single_multiple_of(sum) is some(multiple) { return (at, multiple) }
   }
 
   none

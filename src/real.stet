@@ -56,7 +56,7 @@ fn simplify(take top: RootSum, take bottom: Product) -> Real {
     return :rational(ratio)
   }
 
-  if bottom.value.simple_reciprocal() is some(reciprocal) {
+  if bottom.value.single_reciprocal() is some(reciprocal) {
     scaled = top.mul(reciprocal)
     proof times_one(scaled.square(), top.square(), reciprocal.square())
     return :irrational(Quotient { top: scaled, bottom: Product.one() })
@@ -168,7 +168,7 @@ pub fn Real.div(self, divisor: Real) -> Real {
   b = divisor.quotient()
   (b_only, a_only) = b.bottom.over(a.bottom)
   top = a.top.mul(b_only)
-  if b.top.simple_reciprocal() is some(reciprocal) { return simplify(top.mul(reciprocal), a_only) }
+  if b.top.single_reciprocal() is some(reciprocal) { return simplify(top.mul(reciprocal), a_only) }
   simplify(top, a_only.mul(Product.from_sum(b.top)))
 }
 

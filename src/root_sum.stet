@@ -1,4 +1,5 @@
-// Sums of square roots, such as 3 + 2√5 - √13, held exactly.
+// Sums of square roots, such as 3 + 2√5 - √13, held exactly. A fraction is held as a root too, so
+// "a single root" may be 3 as well as 2√5.
 import big { Integer, Nat, power }
 import ./proofs/algebra { equal_through, sign_follows_value }
 import ./ratio { Ratio }
@@ -111,18 +112,17 @@ pub fn RootSum.fraction_of(self, divisor: RootSum) -> Ratio? {
   }
 
   if @is_zero() { return Ratio.from_int(0) }
-  if @roots.size != divisor.roots.size { return none }
-  (_, multiple) = try find_like(divisor.roots, @roots[0])
-  if @add(divisor.mul(RootSum.from_ratio(multiple.neg()))).is_zero() { multiple } else { none }
+  (try @single_multiple_of(divisor)).to_ratio()
 }
 
-// Returns self / divisor, if that's a fraction or a single root and neither of them is zero.
-pub fn RootSum.simple_multiple_of(self, divisor: RootSum) -> RootSum? {
+// Returns self / divisor, if that's a single root and neither of them is zero.
+pub fn RootSum.single_multiple_of(self, divisor: RootSum) -> Root? {
   if @roots.size != divisor.roots.size { return none }
 
-  // Multiplying every root by the same one leaves the largest the largest.
-  multiple = RootSum.from_root((try @largest()).div(try divisor.largest()))
-  if @add(divisor.mul(multiple.neg())).is_zero() { multiple } else { none }
+  // Multiplying every root by the same one leaves the largest the largest. It leaves them unlike
+  // too, so the sums are only equal if they then have the same roots.
+  multiple = (try @largest()).div(try divisor.largest())
+  if divisor.roots.all(root => @roots.has(root.mul(multiple))) { multiple } else { none }
 }
 
 fn RootSum.largest(self) -> Root? {
@@ -135,7 +135,7 @@ fn RootSum.largest(self) -> Root? {
 }
 
 // Returns 1 / self, if this is a single root.
-pub fn RootSum.simple_reciprocal(self) -> RootSum? {
+pub fn RootSum.single_reciprocal(self) -> RootSum? {
   claim (result is none) == (@is_zero() or not @is_single())
   claim if result is some(reciprocal) { reciprocal.has_square(Fraction { top: 1 }.over(@square())) }
 

@@ -30,9 +30,9 @@ test "a sum that's a fraction of another is recognized" {
 }
 
 test "a sum that's a single root times another is recognized, in any order" {
-  expect sum([8, 12]).simple_multiple_of(sum([3, 2])) == sum([4])
-  expect sum([10, -15, 5]).simple_multiple_of(sum([-1, -2, 3])) == sum([-5])
-  expect each(sum([10, -15]), sum([10, 21]), sum([10]), sum([])).simple_multiple_of(sum([2, 3]))
+  expect sum([8, 12]).single_multiple_of(sum([3, 2])) == Root.sqrt(fraction(4, 1))
+  expect sum([10, -15, 5]).single_multiple_of(sum([-1, -2, 3])) == Root.sqrt(fraction(5, 1)).neg()
+  expect each(sum([10, -15]), sum([10, 21]), sum([10]), sum([])).single_multiple_of(sum([2, 3]))
     is none
 }
 
