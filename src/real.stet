@@ -1,12 +1,11 @@
 // Exact numbers that may have square roots in them. Arithmetic never estimates. Only `round` and
 // `sign` do, and they go on until the estimate can't affect their answer.
-part proofs/real
-
 import big { Integer }
 import ./product { Product }
 import ./proofs/algebra {
   equal_product, over_one, sign_follows_value, square_of_product, times_one,
 }
+import ./quotient { Quotient }
 import ./ratio { Parts, Ratio }
 import ./root { Root }
 import ./root_sum { RootSum, first_bits }
@@ -14,9 +13,6 @@ import ./spec/exact { Fraction }
 
 // A number that equals a fraction is always `rational`, however it was reached.
 pub type Real = rational(Ratio) | irrational(Quotient)
-
-// Clearing the roots out of a bottom could double the top's size for each one, so they stay.
-pub type Quotient { top: RootSum, bottom: Product }
 
 // Whether this is a fraction or one square root, and not a sum of them.
 pub spec fn Real.is_single(self) -> Bool {
@@ -77,15 +73,6 @@ fn Real.quotient(self) -> Quotient {
 }
 
 pub fn Real.is_zero(self) -> Bool { self is :rational(ratio) and ratio.is_zero() }
-
-pub spec fn Quotient.has_sign(self, sign: Int) -> Bool {
-  if @top.is_zero() or @bottom.value.is_zero() { return sign == 0 }
-  alike = (@top.is_positive() and @bottom.value.is_positive())
-    or (@top.is_negative() and @bottom.value.is_negative())
-  opposite = (@top.is_positive() and @bottom.value.is_negative())
-    or (@top.is_negative() and @bottom.value.is_positive())
-  (sign == 1 and alike) or (sign == -1 and opposite)
-}
 
 // Returns -1, 0 or 1.
 pub fn Real.sign(self) -> Int {
@@ -153,11 +140,6 @@ pub fn Real.mul(self, other: Real) -> Real {
   product
 }
 
-// Whether this one's top could be a factor of the other's bottom.
-fn Quotient.may_cancel(self, other: Quotient) -> Bool {
-  @top.has_several_roots() and other.bottom.value.has_several_roots()
-}
-
 pub fn Real.div(self, divisor: Real) -> Real {
   require not divisor.is_zero()
 
@@ -170,36 +152,6 @@ pub fn Real.div(self, divisor: Real) -> Real {
   top = a.top.mul(b_only)
   if b.top.single_reciprocal() is some(reciprocal) { return simplify(top.mul(reciprocal), a_only) }
   simplify(top, a_only.mul(Product.from_sum(b.top)))
-}
-
-// Whether top / bottom is within half a step of count / parts.
-spec fn is_nearest(count: Int, parts: Int, top: Int, bottom: Int) -> Bool {
-  bottom != 0 and 2 * (count * bottom - top * parts).abs() <= bottom.abs()
-}
-
-// Two fractions, top / unit and bottom / unit, that stand for what a quotient's halves might be.
-// Proofs have no irrational numbers, but fractions come as close to them as you like.
-spec data Candidate { top: Int, bottom: Int, unit: Int }
-
-spec fn Quotient.might_be(self, candidate: Candidate, bits: Int) -> Bool {
-  unit = candidate.unit
-  unit > 0
-    and @top.at_least(bits) * unit <= candidate.top <= @top.at_most(bits) * unit
-    and @bottom.value.at_least(bits) * unit
-      <= candidate.bottom
-      <= @bottom.value.at_most(bits) * unit
-}
-
-// Whether `count` is nearest to all that the quotient might be, going by this many bits of each
-// root.
-spec fn Quotient.is_settled(self, count: Int, parts: Int, bits: Int) -> Bool {
-  every candidate: Candidate {
-    if @might_be(candidate, bits) { is_nearest(count, parts, candidate.top, candidate.bottom) }
-  }
-}
-
-pub spec fn Quotient.rounds_to(self, count: Int, parts: Int) -> Bool {
-  any bits: Size { @is_settled(count, parts, bits) }
 }
 
 // Returns the nearest whole count of 1/parts. A tie goes away from zero.
@@ -232,45 +184,4 @@ pub fn Real.round(self, parts: Parts) -> Integer {
       }
     }
   }
-}
-
-// Returns none unless everything within the bounds at this precision rounds the same way.
-fn Quotient.try_round(self, parts: Parts, bits: Size) -> Integer? {
-  claim if result is some(count) { @is_settled(count.value(), parts, bits) }
-
-  top = @top.bounds(bits)
-  bottom = @bottom.value.bounds(bits)
-  if bottom.low.sign() <= 0 and bottom.high.sign() >= 0 { return none }
-
-  // The least and the greatest quotient are both among these four.
-  count = round_quotient(top.low, bottom.low, parts)
-  agree = round_quotient(top.low, bottom.high, parts) == count
-    and round_quotient(top.high, bottom.low, parts) == count
-    and round_quotient(top.high, bottom.high, parts) == count
-  if not agree { return none }
-
-  prove every candidate: Candidate {
-    if @might_be(candidate, bits) {
-      is_nearest(count.value(), parts, candidate.top, candidate.bottom)
-    }
-  } by {
-    corners_settle(
-      count.value(),
-      parts,
-      top.low.value(),
-      top.high.value(),
-      bottom.low.value(),
-      bottom.high.value(),
-      candidate,
-    )
-  }
-
-  count
-}
-
-fn round_quotient(top: Integer, bottom: Integer, parts: Parts) -> Integer {
-  require not bottom.is_zero()
-  claim is_nearest(result.value(), parts, top.value(), bottom.value())
-
-  Ratio(top, bottom).round(parts)
 }

@@ -1,5 +1,5 @@
-// The lemmas behind real.stet's claims.
-part of real
+// The lemmas behind quotient.stet's claims.
+part of quotient
 
 // If a * x + b * y isn't negative at the four corners of a box, it isn't anywhere inside it.
 proof fn linear_in_box(
