@@ -1,17 +1,130 @@
-// A sum of roots divided by a product of such sums.
+// A sum of roots divided by a product of such sums. Adding, multiplying and dividing all `cancel`
+// first. No answer depends on that, but without it a bottom could grow with every line of a sheet.
 part proofs/quotient
 
 import big { Integer }
 import ./product { Product }
+import ./proofs/algebra { equal_product, times_one }
 import ./ratio { Parts, Ratio }
+import ./root { Root }
 import ./root_sum { RootSum }
+import ./spec/exact { Fraction }
 
 // Clearing the roots out of a bottom could double the top's size for each one, so they stay.
 pub data Quotient { top: RootSum, bottom: Product }
 
-// Whether this one's top could be a factor of the other's bottom.
-pub fn Quotient.may_cancel(self, other: Quotient) -> Bool {
-  @top.has_several_roots() and other.bottom.value.has_several_roots()
+// Whether this is zero or a single root, over 1.
+pub spec fn Quotient.is_single(self) -> Bool {
+  @top.is_single() and @bottom.value.has_square(Fraction { top: 1 })
+}
+
+pub spec fn Quotient.has_square(self, square: Fraction) -> Bool {
+  @is_single() and @top.square().equals(square)
+}
+
+// Returns top / bottom. A single root is never left below the bar, where it would make bottoms
+// differ that have the same sums in them.
+pub fn Quotient.new(take top: RootSum, take bottom: Product) -> Quotient {
+  claim if (old top).is_single() and (old bottom).value.has_square(Fraction { top: 1 }) {
+    result.has_square((old top).square())
+  }
+
+  if bottom.value.is_one() { return Quotient { top, bottom } }
+
+  reciprocal = bottom.value.single_reciprocal() else return Quotient { top, bottom }
+  scaled = top.mul(reciprocal)
+  proof times_one(scaled.square(), top.square(), reciprocal.square())
+  Quotient { top: scaled, bottom: Product.one() }
+}
+
+// If b/d cancels to p/q, then a/b + c/d is (aq + cp) / bq.
+pub fn Quotient.add(take self, take other: Quotient) -> Quotient {
+  // Most sums have just one bottom, which would cancel to 1/1.
+  if @bottom.value == other.bottom.value { return Quotient(@top.add(other.top), @bottom) }
+
+  bottoms = cancel(@bottom, other.bottom)
+  top = @top.mul(bottoms.bottom.value).add(other.top.mul(bottoms.top))
+  Quotient(top, @bottom.mul(bottoms.bottom))
+}
+
+// a/b times c/d is a/d times c/b.
+pub fn Quotient.mul(take self, take other: Quotient) -> Quotient {
+  spec square = (old self).top.square()
+  spec other_square = (old other).top.square()
+  spec are_single = (old self).is_single() and (old other).is_single()
+  claim if are_single { result.has_square(square.times(other_square)) }
+
+  left = cancel(Product.from_sum(@top), other.bottom)
+  right = cancel(Product.from_sum(other.top), @bottom)
+  product = multiply_across(left, right)
+  proof {
+    if are_single {
+      equal_product(
+        product.top.square(),
+        left.top.square(),
+        right.top.square(),
+        square,
+        other_square,
+      )
+    }
+  }
+
+  product
+}
+
+// a/b divided by c/d is a/c times d/b.
+pub fn Quotient.div(take self, take divisor: Quotient) -> Quotient {
+  left = cancel(Product.from_sum(@top), Product.from_sum(divisor.top))
+  right = cancel(divisor.bottom, @bottom)
+  multiply_across(left, right)
+}
+
+fn multiply_across(left: Quotient, right: Quotient) -> Quotient {
+  claim if left.is_single() and right.is_single() {
+    result.has_square(left.top.square().times(right.top.square()))
+  }
+
+  Quotient(left.top.mul(right.top), right.bottom.mul(left.bottom))
+}
+
+// Returns top / bottom without the factors that they share. Two factors count as the same if one is
+// a single root times the other.
+fn cancel(take top: Product, take bottom: Product) -> Quotient {
+  claim if (old top).value.is_single() and (old bottom).value.has_square(Fraction { top: 1 }) {
+    result.has_square((old top).value.square())
+  }
+
+  are_sums = top.value.has_several_roots() and bottom.value.has_several_roots()
+  if not are_sums { return Quotient(top.value, bottom) }
+
+  // Two products can cancel whole though their factors differ, as when one has been multiplied out.
+  if top.value.single_multiple_of(bottom.value) is some(multiple) {
+    return Quotient(RootSum.from_root(multiple), Product.one())
+  }
+
+  var above = top.factors, below = List<Frozen<RootSum>>(), scale = RootSum.one()
+  for factor in bottom.factors {
+    (at, multiple) = find_multiple(above, factor.value) else {
+      below.push(factor)
+      continue
+    }
+
+    above.remove(at)
+    scale = scale.mul(RootSum.from_root(multiple))
+  }
+
+  // If nothing has canceled, neither side needs multiplying out again.
+  if above.size == top.factors.size { return Quotient(top.value, bottom) }
+  Quotient(Product.from_factors(above).value.mul(scale), Product.from_factors(below))
+}
+
+// Finds one of `factors` that's a single root times `sum`, and returns its position and that root.
+fn find_multiple(factors: [Frozen<RootSum>], sum: RootSum) -> (Size, Root)? {
+  for at, factor in factors {
+    if factor.value.single_multiple_of(sum) is some(multiple) { return (at, multiple) }
+  }
+
+  none
 }
 
 pub spec fn Quotient.has_sign(self, sign: Int) -> Bool {

@@ -2,9 +2,7 @@
 // `sign` do, and they go on until the estimate can't affect their answer.
 import big { Integer }
 import ./product { Product }
-import ./proofs/algebra {
-  equal_product, over_one, sign_follows_value, square_of_product, times_one,
-}
+import ./proofs/algebra { equal_product, over_one, sign_follows_value, square_of_product }
 import ./quotient { Quotient }
 import ./ratio { Parts, Ratio }
 import ./root { Root }
@@ -18,8 +16,7 @@ pub type Real = rational(Ratio) | irrational(Quotient)
 pub spec fn Real.is_single(self) -> Bool {
   match self {
     :rational(_) => true
-    :irrational(quotient) =>
-      quotient.top.is_single() and quotient.bottom.value.has_square(Fraction { top: 1 })
+    :irrational(quotient) => quotient.is_single()
   }
 }
 
@@ -39,32 +36,23 @@ pub fn Real.sqrt(square: Ratio) -> Real {
   require square.sign() >= 0
   claim result.has_square(square.value())
 
-  simplify(RootSum.from_root(Root.sqrt(square)), Product.one())
+  Real.from_quotient(Quotient(RootSum.from_root(Root.sqrt(square)), Product.one()))
 }
 
-fn simplify(take top: RootSum, take bottom: Product) -> Real {
-  claim if (old top).is_single() and (old bottom).value.has_square(Fraction { top: 1 }) {
-    result.has_square((old top).square())
-  }
+fn Real.from_quotient(take quotient: Quotient) -> Real {
+  claim if (old quotient).is_single() { result.has_square((old quotient).top.square()) }
 
-  if top.fraction_of(bottom.value) is some(ratio) {
-    proof over_one(ratio.value().signed_square(), top.square(), bottom.value.square())
-    return :rational(ratio)
-  }
-
-  if bottom.value.single_reciprocal() is some(reciprocal) {
-    scaled = top.mul(reciprocal)
-    proof times_one(scaled.square(), top.square(), reciprocal.square())
-    return :irrational(Quotient { top: scaled, bottom: Product.one() })
-  }
-
-  :irrational(Quotient { top, bottom })
+  ratio = quotient.top.fraction_of(quotient.bottom.value) else return :irrational(quotient)
+  proof over_one(
+    ratio.value().signed_square(),
+    quotient.top.square(),
+    quotient.bottom.value.square(),
+  )
+  :rational(ratio)
 }
 
 fn Real.quotient(self) -> Quotient {
-  claim if @is_single() {
-    result.top.has_square(@square()) and result.bottom.value.has_square(Fraction { top: 1 })
-  }
+  claim if @is_single() { result.has_square(@square()) }
 
   match self {
     :rational(ratio) => Quotient { top: RootSum.from_ratio(ratio), bottom: Product.one() }
@@ -101,13 +89,7 @@ pub fn Real.neg(self) -> Real {
 pub fn Real.add(self, other: Real) -> Real {
   if self is :rational(left) and other is :rational(right) { return :rational(left.add(right)) }
 
-  a = @quotient()
-  b = other.quotient()
-  if a.bottom.value == b.bottom.value { return simplify(a.top.add(b.top), a.bottom) }
-
-  // What the bottoms share only goes below the bar once, or a running total's would keep growing.
-  (a_only, b_only) = a.bottom.over(b.bottom)
-  simplify(a.top.mul(b_only.value).add(b.top.mul(a_only)), a.bottom.mul(b_only))
+  Real.from_quotient(@quotient().add(other.quotient()))
 }
 
 pub fn Real.mul(self, other: Real) -> Real {
@@ -121,20 +103,15 @@ pub fn Real.mul(self, other: Real) -> Real {
 
   a = @quotient()
   b = other.quotient()
-  if a.may_cancel(b) or b.may_cancel(a) {
-    (a_top, b_bottom) = Product.from_sum(a.top).over(b.bottom)
-    (b_top, a_bottom) = Product.from_sum(b.top).over(a.bottom)
-    return simplify(a_top.mul(b_top), a_bottom.mul(b_bottom))
-  }
-
-  top = a.top.mul(b.top)
-  bottom = a.bottom.mul(b.bottom)
-  spec top_square = top.square()
-  product = simplify(top, bottom)
+  spec a_square = a.top.square()
+  spec b_square = b.top.square()
+  quotient = a.mul(b)
+  spec top_square = quotient.top.square()
+  product = Real.from_quotient(quotient)
   prove if @is_single() and other.is_single() {
     product.has_square(@square().times(other.square()))
   } by {
-    equal_product(top_square, a.top.square(), b.top.square(), @square(), other.square())
+    equal_product(top_square, a_square, b_square, @square(), other.square())
   }
 
   product
@@ -144,14 +121,8 @@ pub fn Real.div(self, divisor: Real) -> Real {
   require not divisor.is_zero()
 
   if self is :rational(left) and divisor is :rational(right) { return :rational(left.div(right)) }
-  if divisor is :rational(ratio) { return @mul(:rational(Ratio.from_int(1).div(ratio))) }
 
-  a = @quotient()
-  b = divisor.quotient()
-  (b_only, a_only) = b.bottom.over(a.bottom)
-  top = a.top.mul(b_only)
-  if b.top.single_reciprocal() is some(reciprocal) { return simplify(top.mul(reciprocal), a_only) }
-  simplify(top, a_only.mul(Product.from_sum(b.top)))
+  Real.from_quotient(@quotient().div(divisor.quotient()))
 }
 
 // Returns the nearest whole count of 1/parts. A tie goes away from zero.

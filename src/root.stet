@@ -27,6 +27,7 @@ pub fn Root.from_ratio(number: Ratio) -> Root {
 }
 
 pub fn Root.is_zero(self) -> Bool { @signed_square.is_zero() }
+pub fn Root.is_one(self) -> Bool { @signed_square.numerator == @signed_square.denominator }
 pub fn Root.neg(self) -> Root { Root { signed_square: @signed_square.neg() } }
 
 pub fn Root.mul(self, other: Root) -> Root {

@@ -44,11 +44,12 @@ pub fn RootSum.from_ratio(number: Ratio) -> RootSum {
 pub fn RootSum.one() -> RootSum {
   claim result.has_square(Fraction { top: 1 })
 
-  RootSum.from_ratio(Ratio.from_int(1))
+  RootSum.from_root(Root.sqrt(Ratio.from_int(1)))
 }
 
 pub fn RootSum.is_zero(self) -> Bool { @roots.is_empty() }
 pub fn RootSum.has_several_roots(self) -> Bool { @roots.size > 1 }
+pub fn RootSum.is_one(self) -> Bool { @roots is [root] and root.is_one() }
 
 pub fn RootSum.neg(self) -> RootSum { RootSum { roots: @roots.map(root => root.neg()) } }
 
@@ -86,6 +87,10 @@ fn find_like(roots: [Root], root: Root) -> (Size, Ratio)? {
 
 pub fn RootSum.mul(self, other: RootSum) -> RootSum {
   claim if @is_single() and other.is_single() { result.has_square(@square().times(other.square())) }
+
+  // Most bottoms are 1, and multiplying by that would reduce each root all over again.
+  if other.is_one() { return copy self }
+  if @is_one() { return copy other }
 
   if other.roots.size > @roots.size { return other.mul(self) }
 
