@@ -1,7 +1,7 @@
 // Splits a line into tokens. This is where spacing settles what a hyphen or a slash means.
 import scan { Scanner }
 import ./literal
-import ./problem { Problem, Span }
+import ./problem { Span }
 import ./roof { Function }
 import ./scanning {
   after_blanks, after_digits, after_fraction, blanks, eat_name, problem_at, problem_since,

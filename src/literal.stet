@@ -16,9 +16,8 @@ import ./scanning {
 import ./spec/exact { Fraction }
 import ./spec/scanner { has_moved, has_read }
 import ./spec/spelling {
-  Amount, Literal, amount_at, blank_count, could_join_at, digit_count, foot_mark_size, fraction_at,
-  inch_mark_size, inches_at, is_fraction_at, is_number_at, joinable_inches_at, literal_at,
-  marked_inches_at,
+  Amount, amount_at, blank_count, could_join_at, foot_mark_size, fraction_at, inch_mark_size,
+  inches_at, is_fraction_at, is_number_at, joinable_inches_at, literal_at, marked_inches_at,
 }
 import ./spec/tokens { is_worth }
 import ./value { Value, pitch_run }

@@ -1,6 +1,5 @@
 // Products of sums of roots, which are what's below a quotient's bar. A sum can't be factored once
 // it's multiplied out, so a product keeps its factors, to tell what it has in common with another.
-import ./root { Root }
 import ./root_sum { RootSum }
 import ./spec/exact { Fraction }
 

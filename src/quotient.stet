@@ -39,7 +39,7 @@ pub fn Quotient.new(take top: RootSum, take bottom: Product) -> Quotient {
 
 // If b/d cancels to p/q, then a/b + c/d is (aq + cp) / bq.
 pub fn Quotient.add(take self, take other: Quotient) -> Quotient {
-  // Most sums have just one bottom, which would cancel to 1/1.
+  // The two bottoms are usually the same, and would only cancel to 1/1.
   if @bottom.value == other.bottom.value { return Quotient(@top.add(other.top), @bottom) }
 
   bottoms = cancel(@bottom, other.bottom)

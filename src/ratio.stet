@@ -1,5 +1,5 @@
 // Exact fractions of any size.
-import big { Integer, Nat }
+import big { Integer }
 import ./spec/exact { Fraction }
 
 // A fraction in lowest terms, so `==` compares values.

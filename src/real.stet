@@ -101,17 +101,12 @@ pub fn Real.mul(self, other: Real) -> Real {
     return :rational(product)
   }
 
-  a = @quotient()
-  b = other.quotient()
-  spec a_square = a.top.square()
-  spec b_square = b.top.square()
-  quotient = a.mul(b)
-  spec top_square = quotient.top.square()
-  product = Real.from_quotient(quotient)
+  product = Real.from_quotient(@quotient().mul(other.quotient()))
   prove if @is_single() and other.is_single() {
     product.has_square(@square().times(other.square()))
   } by {
-    equal_product(top_square, a_square, b_square, @square(), other.square())
+    (a, b) = (@quotient(), other.quotient())
+    equal_product(a.mul(b).top.square(), a.top.square(), b.top.square(), @square(), other.square())
   }
 
   product
