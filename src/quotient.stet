@@ -4,7 +4,7 @@ part proofs/quotient
 
 import big { Integer }
 import ./product { Product }
-import ./proofs/algebra { equal_product, times_one }
+import ./proofs/algebra { times_one }
 import ./ratio { Parts, Ratio }
 import ./root { Root }
 import ./root_sum { RootSum }
@@ -56,20 +56,7 @@ pub fn Quotient.mul(take self, take other: Quotient) -> Quotient {
 
   left = cancel(Product.from_sum(@top), other.bottom)
   right = cancel(Product.from_sum(other.top), @bottom)
-  product = multiply_across(left, right)
-  proof {
-    if are_single {
-      equal_product(
-        product.top.square(),
-        left.top.square(),
-        right.top.square(),
-        square,
-        other_square,
-      )
-    }
-  }
-
-  product
+  multiply_across(left, right)
 }
 
 // a/b divided by c/d is a/c times d/b.

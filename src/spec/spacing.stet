@@ -41,11 +41,8 @@ spec fn has_blanks_beside(line: [u8], at: Int) -> Bool {
 pub spec fn position_after(line: [u8], word: Word, before: Position) -> Position {
   match word.meaning {
     :name(_) | :close => :after_other_value
-    :literal(literal) => if literal.kind == :length {
-      :after_other_value
-    } else {
-      :after_number_or_pitch
-    }
+    :literal(literal) if literal.kind == :length => :after_other_value
+    :literal(_) => :after_number_or_pitch
     :operator(:divide) if not has_blanks_beside(line, word.start) => :after_tight_slash
     :minus_sign => before
     else => :before_value
